@@ -1,0 +1,14 @@
+# Notes
+
+## Open questions about the spec
+- **What is the "gap from a perfect division"?** It could be the heaviest group against the lightest, or against an even share of the total. The result has both: `gap` is the first, and `excess` is the second.
+- **Which groups are "the heaviest and lightest" when loads tie?** The package takes the strongest reading: no permitted move or swap brings *any* two groups closer together.
+- **Can weights be fractions?** They are whole numbers, so that loads are exact. A caller picks a small enough unit, such as milliseconds.
+
+## Rules that must always hold
+1. Each of my items is in exactly one group, and I get as many groups as I asked for.
+2. An item that I pinned is in the group that I pinned it to.
+3. If I ask for equal counts, no group has two more items than another.
+4. No permitted single move or swap would bring the heaviest and lightest groups closer together.
+5. The loads and the gap that I'm told are the true ones.
+6. My request is refused only if it makes no sense or can't be met, and I'm told why.
