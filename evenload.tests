@@ -1,0 +1,45 @@
+fn weighing(weights: [Int]) -> List<Item> { weights.map(weight => Item { weight }) }
+
+fn loads(division: Division) -> List<Int> { division.groups.map(group => group.load) }
+
+test "a division lists each group's items and load, and each item's group" {
+  expect divide(weighing([2, 9, 4, 3]), 2) == Division {
+    groups: [Group { items: [1], load: 9 }, Group { items: [0, 2, 3], load: 9 }],
+    group_of: [1, 0, 1, 1],
+    gap: 0,
+    excess: 0,
+  }
+}
+
+test "the gap is to the lightest group, and the excess is over an even share" {
+  division = divide(weighing([10, 2, 1]), 3)
+  expect division.gap == 9 and division.excess == 5
+}
+
+test "groups are left empty when there are too few items" {
+  expect loads(divide(weighing([5]), 3)).sorted() == [0, 0, 5]
+  expect loads(divide([], 2)) == [0, 0]
+}
+
+test "items that weigh nothing are spread out" {
+  division = divide(weighing([0, 0, 0, 0, 0, 0]), 3)
+  expect division.groups.all(group => group.items.size == 2)
+}
+
+test "the weights may add up to the largest Int" {
+  most = Int.max_value()
+  expect divide(weighing([most - 3, 2, 1]), 2).gap == most - 6
+  expect divide(weighing([most]), 1).excess == 0
+}
+
+test "a request that makes no sense is refused" {
+  expect divide(weighing([1]), each(0, -1, Int.min_value())) fails :no_groups
+  expect divide(weighing([1, -1]), 2) fails :negative_weight(1)
+  expect divide(weighing([Int.max_value(), 1]), 2) fails :total_too_large
+}
+
+test "a refusal says what's wrong" {
+  expect "{Problem.no_groups}" == "there has to be at least one group"
+  expect "{Problem.negative_weight(3)}" == "item 3 has a negative weight"
+  expect "{Problem.total_too_large}" == "the weights add up to more than an Int can hold"
+}

@@ -1,0 +1,30 @@
+// Where the items are while a division is being worked out, and what each group adds up to.
+
+// Tallies are ordered by load and then by count, so that items which weigh nothing get spread out.
+pub data Tally { load: Int = 0, count: Int = 0 }
+
+pub Tally is Ordered
+
+pub fn Tally.with_item(self, weight: Int) -> Tally {
+  Tally { load: @load + weight, count: @count + 1 }
+}
+
+// `item` is a position in the caller's list.
+pub data Placed { item: Int, weight: Int, group: Int }
+
+pub type Layout { pub readonly free: List<Placed>, pub readonly tallies: List<Tally> }
+
+pub fn Layout.new(group_count: Int) -> Layout {
+  Layout { free: [], tallies: List.filled(group_count, Tally {}) }
+}
+
+pub fn Layout.place(edit self, placed: Placed) {
+  @tallies[placed.group] = @tallies[placed.group].with_item(placed.weight)
+  @free.push(placed)
+}
+
+pub fn Layout.in_item_order(self) -> List<Placed> {
+  var all = copy @free
+  all.sort_by_int(placed => placed.item)
+  all
+}
