@@ -6,7 +6,8 @@ import ./greedy
 import ./layout { Layout, Placed, Tally }
 
 pub data Item {
-  weight: Int,  // Zero or more, in any unit.
+  weight: Int,       // Zero or more, in any unit.
+  pin: Int? = none,  // The position of the group that this item has to be in.
 }
 
 pub data Group {
@@ -27,13 +28,14 @@ pub data Division {
 }
 
 // Why a request was refused. A case that holds a number names an item by its position.
-pub type Problem = no_groups | negative_weight(Int) | total_too_large
+pub type Problem = no_groups | negative_weight(Int) | pin_out_of_range(Int) | total_too_large
 
 Problem is Shown {
   fn text(self) -> Text {
     match self {
       :no_groups => "there has to be at least one group"
       :negative_weight(item) => "item {item} has a negative weight"
+      :pin_out_of_range(item) => "item {item} is pinned to a group that doesn't exist"
       :total_too_large => "the weights add up to more than an Int can hold"
     }
   }
@@ -42,10 +44,14 @@ Problem is Shown {
 // Divides the items among `group_count` groups. The same request always gives the same division.
 pub fn divide(items: [Item], group_count: Int) -> Division fails Problem {
   if group_count < 1 { fail :no_groups }
-  total = checked_total(items)
+  total = checked_total(items, group_count)
 
   var layout = Layout.new(group_count)
-  order = heaviest_first(items)
+  for at, item in items {
+    if item.pin is some(group) { layout.pin(Placed { item: at, weight: item.weight, group }) }
+  }
+
+  order = free_items_heaviest_first(items)
   groups = greedy.choose_groups(order.map(item => items[item].weight), layout.tallies)
   for at, item in order {
     layout.place(Placed { item, weight: items[item].weight, group: groups[at] })
@@ -55,19 +61,21 @@ pub fn divide(items: [Item], group_count: Int) -> Division fails Problem {
 }
 
 // Checks each item, and returns the total weight. Since that fits in an Int, so does every load.
-fn checked_total(items: [Item]) -> Int fails Problem {
+fn checked_total(items: [Item], group_count: Int) -> Int fails Problem {
   var total = 0
   for at, item in items {
     if item.weight < 0 { fail :negative_weight(at) }
+    if item.pin is some(group) and not (0 <= group < group_count) { fail :pin_out_of_range(at) }
     total = total.checked_add(item.weight) else fail :total_too_large
   }
 
   total
 }
 
-// Returns the items' positions. Items of the same weight keep their order.
-fn heaviest_first(items: [Item]) -> List<Int> {
+// Returns the positions of the items that aren't pinned. Those of the same weight keep their order.
+fn free_items_heaviest_first(items: [Item]) -> List<Int> {
   var order = List.filled_by(items.size, item => item)
+  order.retain(item => items[item].pin is none)
   order.sort_by_int(item => -items[item].weight)
   order
 }

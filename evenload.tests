@@ -26,6 +26,16 @@ test "items that weigh nothing are spread out" {
   expect division.groups.all(group => group.items.size == 2)
 }
 
+test "pinned items stay put, and the others make up for them" {
+  items = [Item { weight: 5, pin: 1 }, Item { weight: 4, pin: 1 }] + weighing([6, 3])
+  expect divide(items, 2).group_of == [1, 1, 0, 0]
+}
+
+test "pins are kept however uneven they leave the groups" {
+  items = [Item { weight: 5, pin: 2 }, Item { weight: 5, pin: 2 }]
+  expect loads(divide(items, 3)) == [0, 0, 10]
+}
+
 test "the weights may add up to the largest Int" {
   most = Int.max_value()
   expect divide(weighing([most - 3, 2, 1]), 2).gap == most - 6
@@ -35,11 +45,13 @@ test "the weights may add up to the largest Int" {
 test "a request that makes no sense is refused" {
   expect divide(weighing([1]), each(0, -1, Int.min_value())) fails :no_groups
   expect divide(weighing([1, -1]), 2) fails :negative_weight(1)
+  expect divide([Item { weight: 1, pin: each(-1, 2) }], 2) fails :pin_out_of_range(0)
   expect divide(weighing([Int.max_value(), 1]), 2) fails :total_too_large
 }
 
 test "a refusal says what's wrong" {
   expect "{Problem.no_groups}" == "there has to be at least one group"
   expect "{Problem.negative_weight(3)}" == "item 3 has a negative weight"
+  expect "{Problem.pin_out_of_range(3)}" == "item 3 is pinned to a group that doesn't exist"
   expect "{Problem.total_too_large}" == "the weights add up to more than an Int can hold"
 }

@@ -12,10 +12,20 @@ pub fn Tally.with_item(self, weight: Int) -> Tally {
 // `item` is a position in the caller's list.
 pub data Placed { item: Int, weight: Int, group: Int }
 
-pub type Layout { pub readonly free: List<Placed>, pub readonly tallies: List<Tally> }
+// Pinned items have a list of their own, which only ever grows, so nothing can move them.
+pub type Layout {
+  pub readonly pinned: List<Placed>,
+  pub readonly free: List<Placed>,
+  pub readonly tallies: List<Tally>,
+}
 
 pub fn Layout.new(group_count: Int) -> Layout {
-  Layout { free: [], tallies: List.filled(group_count, Tally {}) }
+  Layout { pinned: [], free: [], tallies: List.filled(group_count, Tally {}) }
+}
+
+pub fn Layout.pin(edit self, placed: Placed) {
+  @tallies[placed.group] = @tallies[placed.group].with_item(placed.weight)
+  @pinned.push(placed)
 }
 
 pub fn Layout.place(edit self, placed: Placed) {
@@ -24,7 +34,7 @@ pub fn Layout.place(edit self, placed: Placed) {
 }
 
 pub fn Layout.in_item_order(self) -> List<Placed> {
-  var all = copy @free
+  var all = @pinned + @free
   all.sort_by_int(placed => placed.item)
   all
 }

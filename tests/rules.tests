@@ -32,14 +32,26 @@ fn expect_each_item_once(request: Request, division: Division) {
   }
 }
 
+fn keeps_pins(request: Request, groups: [List<Int>]) -> Bool {
+  for at, item in request.items {
+    if item.pin is some(group) and not groups[group].has(at) { return false }
+  }
+
+  true
+}
+
 fn expect_rules_hold(request: Request) {
   division = divide(request.items, request.group_count)
   expect_each_item_once(request, division)
   expect_true_figures(request, division)
+
+  groups = division.groups.map(group => group.items)
+  expect keeps_pins(request, groups)
 }
 
 type GroupCount = Int where 1 <= it <= 6
 
-test "the rules hold for any request" (weights: List<u16>, group_count: GroupCount) {
-  expect_rules_hold(Request { items: weights.map(weight => Item { weight }), group_count })
+test "the rules hold for any request" (drawn: List<(u16, u8?)>, group_count: GroupCount) {
+  items = drawn.map(((weight, pin)) => Item { weight, pin: pin.map(n => Int(n) % group_count) })
+  expect_rules_hold(Request { items, group_count })
 }
