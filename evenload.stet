@@ -3,7 +3,8 @@
 pub module
 
 import ./greedy
-import ./layout { Layout, Placed, Tally }
+import ./layout { Layout, Placed }
+import ./quota { Quota, has_equal_counts }
 
 pub data Item {
   weight: Int,       // Zero or more, in any unit.
@@ -28,7 +29,12 @@ pub data Division {
 }
 
 // Why a request was refused. A case that holds a number names an item by its position.
-pub type Problem = no_groups | negative_weight(Int) | pin_out_of_range(Int) | total_too_large
+pub type Problem =
+  | no_groups
+  | negative_weight(Int)
+  | pin_out_of_range(Int)
+  | total_too_large
+  | pins_prevent_equal_counts
 
 Problem is Shown {
   fn text(self) -> Text {
@@ -37,12 +43,15 @@ Problem is Shown {
       :negative_weight(item) => "item {item} has a negative weight"
       :pin_out_of_range(item) => "item {item} is pinned to a group that doesn't exist"
       :total_too_large => "the weights add up to more than an Int can hold"
+      :pins_prevent_equal_counts => "too many items are pinned together for the counts to be equal"
     }
   }
 }
 
 // Divides the items among `group_count` groups. The same request always gives the same division.
-pub fn divide(items: [Item], group_count: Int) -> Division fails Problem {
+// With `equal_counts`, the groups' sizes differ by at most one, counting their pinned items.
+pub fn divide(items: [Item], group_count: Int, equal_counts: Bool = false) -> Division
+    fails Problem {
   if group_count < 1 { fail :no_groups }
   total = checked_total(items, group_count)
 
@@ -52,9 +61,17 @@ pub fn divide(items: [Item], group_count: Int) -> Division fails Problem {
   }
 
   order = free_items_heaviest_first(items)
-  groups = greedy.choose_groups(order.map(item => items[item].weight), layout.tallies)
+  if equal_counts and Quota.for_adding(order.size, layout.tallies) is none {
+    fail :pins_prevent_equal_counts
+  }
+
+  groups = greedy.choose_groups(order.map(item => items[item].weight), layout.tallies, equal_counts)
   for at, item in order {
     layout.place(Placed { item, weight: items[item].weight, group: groups[at] })
+  }
+
+  if equal_counts and not has_equal_counts(layout.tallies) {
+    panic("a method keeps the counts equal when it's asked to")
   }
 
   describe(layout, total)

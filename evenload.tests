@@ -36,6 +36,18 @@ test "pins are kept however uneven they leave the groups" {
   expect loads(divide(items, 3)) == [0, 0, 10]
 }
 
+test "equal counts come before equal loads" {
+  items = weighing([9, 3, 3, 2])
+  expect loads(divide(items, 2)).sorted() == [8, 9]
+  expect loads(divide(items, 2, equal_counts: true)).sorted() == [6, 11]
+}
+
+test "pinned items are counted, and refused if they rule out equal counts" {
+  pinned = List.filled(3, Item { weight: 1, pin: 0 })
+  expect divide(pinned + weighing([7, 7]), 2, equal_counts: true).group_of == [0, 0, 0, 1, 1]
+  expect divide(pinned + weighing([7]), 2, equal_counts: true) fails :pins_prevent_equal_counts
+}
+
 test "the weights may add up to the largest Int" {
   most = Int.max_value()
   expect divide(weighing([most - 3, 2, 1]), 2).gap == most - 6
@@ -54,4 +66,6 @@ test "a refusal says what's wrong" {
   expect "{Problem.negative_weight(3)}" == "item 3 has a negative weight"
   expect "{Problem.pin_out_of_range(3)}" == "item 3 is pinned to a group that doesn't exist"
   expect "{Problem.total_too_large}" == "the weights add up to more than an Int can hold"
+  expect "{Problem.pins_prevent_equal_counts}"
+    == "too many items are pinned together for the counts to be equal"
 }

@@ -1,0 +1,30 @@
+// How many items each group may hold when head counts have to be equal.
+
+import ./layout { Tally }
+
+// Every group gets `share` items, and `spare` more groups may still go one over that.
+pub type Quota { share: Int, spare: Int }
+
+// Returns the quota for adding `added` items to groups that hold `start`, or none if they're too
+// uneven for their counts to end up within one of each other.
+pub fn Quota.for_adding(added: Int, start: [Tally]) -> Quota? {
+  total = start.sum(tally => tally.count) + added
+  share = total / start.size
+  spare = total % start.size - start.count(tally => tally.count > share)
+  if spare < 0 or start.any(tally => tally.count - 1 > share) { return none }
+  Quota { share, spare }
+}
+
+// Gives one more place to a group of `count` items, or returns false if that group is full. A group
+// that's full stays full.
+pub fn Quota.admit(edit self, count: Int) -> Bool {
+  if count < @share { return true }
+  if count > @share or @spare == 0 { return false }
+  @spare -= 1
+  true
+}
+
+pub fn has_equal_counts(tallies: [Tally]) -> Bool {
+  fewest = tallies.min_by(tally => tally.count) else return true
+  tallies.all(tally => tally.count - 1 <= fewest.count)
+}
