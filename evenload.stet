@@ -3,6 +3,7 @@
 pub module
 
 import ./greedy
+import ./improve
 import ./layout { Layout, Placed }
 import ./quota { Quota, has_equal_counts }
 
@@ -74,6 +75,7 @@ pub fn divide(items: [Item], group_count: Int, equal_counts: Bool = false) -> Di
     panic("a method keeps the counts equal when it's asked to")
   }
 
+  improve.settle(edit layout, equal_counts)
   describe(layout, total)
 }
 

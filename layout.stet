@@ -9,6 +9,10 @@ pub fn Tally.with_item(self, weight: Int) -> Tally {
   Tally { load: @load + weight, count: @count + 1 }
 }
 
+fn Tally.without_item(self, weight: Int) -> Tally {
+  Tally { load: @load - weight, count: @count - 1 }
+}
+
 // `item` is a position in the caller's list.
 pub data Placed { item: Int, weight: Int, group: Int }
 
@@ -31,6 +35,14 @@ pub fn Layout.pin(edit self, placed: Placed) {
 pub fn Layout.place(edit self, placed: Placed) {
   @tallies[placed.group] = @tallies[placed.group].with_item(placed.weight)
   @free.push(placed)
+}
+
+// Puts the free item at position `at` in another group.
+pub fn Layout.move(edit self, at: Int, to: Int) {
+  placed = @free[at]
+  @tallies[placed.group] = @tallies[placed.group].without_item(placed.weight)
+  @tallies[to] = @tallies[to].with_item(placed.weight)
+  @free[at].group = to
 }
 
 pub fn Layout.in_item_order(self) -> List<Placed> {

@@ -2,6 +2,7 @@
 // caller can see, and works everything out again from the groups' lists of items.
 
 import evenload { Division, Item, divide }
+import random
 
 data Request { items: List<Item>, group_count: Int, equal_counts: Bool }
 
@@ -63,6 +64,33 @@ fn can_be_met(request: Request) -> Bool {
   is_permitted(request, groups)
 }
 
+// Returns the groups as they'd be if an item moved from one to another.
+fn after_move(groups: [List<Int>], item: Int, from: Int, to: Int) -> List<List<Int>> {
+  var changed = copy groups
+  changed[from].retain(other => other != item)
+  changed[to].push(item)
+  changed
+}
+
+// Makes every single move and swap, and expects that none which is permitted narrows the gap
+// between its two groups, or between the heaviest and the lightest.
+fn expect_no_exchange_helps(request: Request, groups: [List<Int>]) {
+  before = loads_of(request, groups)
+  for from, giver in groups {
+    for to, taker in groups {
+      for item in giver {
+        moved = after_move(groups, item, from, to)
+        for changed in taker.map(other => after_move(moved, other, to, from)) + [moved] {
+          if not is_permitted(request, changed) { continue }
+          after = loads_of(request, changed)
+          expect (after[from] - after[to]).abs() >= (before[from] - before[to]).abs()
+          expect spread(after) >= spread(before)
+        }
+      }
+    }
+  }
+}
+
 fn answer(request: Request) -> Division {
   divide(request.items, request.group_count, equal_counts: request.equal_counts)
 }
@@ -79,6 +107,7 @@ fn expect_rules_hold(request: Request) {
 
   groups = division.groups.map(group => group.items)
   expect is_permitted(request, groups)
+  expect_no_exchange_helps(request, groups)
 }
 
 type GroupCount = Int where 1 <= it <= 6
@@ -86,4 +115,33 @@ type GroupCount = Int where 1 <= it <= 6
 test "the rules hold for any request" (drawn: List<(u16, u8?)>, group_count: GroupCount) {
   items = drawn.map(((weight, pin)) => Item { weight, pin: pin.map(n => Int(n) % group_count) })
   expect_rules_hold(Request { items, group_count, equal_counts: each(false, true) })
+}
+
+// Generated lists tend to be short and half pinned. These have up to 24 items and few pins, with
+// weights that often tie, that seldom do, or that are all alike.
+test "the rules hold for requests with many free items" (seed: u32, group_count: GroupCount) {
+  var rng = random.new(seed)
+  (least, range) = each((0, 4), (0, 1000), (1000, 100))
+  items = List.filled_by(rng.below(25), _ => Item {
+    weight: least + rng.below(range),
+    pin: if rng.below(8) == 0 { rng.below(group_count) } else { none },
+  })
+
+  expect_rules_hold(Request { items, group_count, equal_counts: each(false, true) })
+}
+
+test "the rules hold for every request of four small items in up to three groups" {
+  group_count = each(1..=3)
+  equal_counts = each(false, true)
+  var choices = List<Item>()
+  for weight in [0, 1, 3] {
+    choices.push(Item { weight })
+    for pin in 0..min(group_count, 2) { choices.push(Item { weight, pin }) }
+  }
+
+  n = choices.size
+  for code in 0..n.pow(4) {
+    items = List.filled_by(4, digit => choices[code / n.pow(digit) % n])
+    expect_rules_hold(Request { items, group_count, equal_counts })
+  }
 }

@@ -1,0 +1,36 @@
+import ./layout { Placed }
+
+// Settles a layout that starts with these weights in these groups, and returns its loads.
+fn settled_loads(groups: [List<Int>], equal_counts: Bool) -> List<Int> {
+  var all = List<Placed>()
+  for group, weights in groups {
+    for weight in weights { all.push(Placed { item: all.size, weight, group }) }
+  }
+
+  var layout = Layout.new(groups.size)
+  for placed in all.sorted_by(placed => -placed.weight) { layout.place(placed) }
+  settle(edit layout, equal_counts)
+  layout.tallies.map(tally => tally.load)
+}
+
+test "items move to a lighter group" {
+  expect settled_loads([[2, 2, 2], [], []], false) == [2, 2, 2]
+}
+
+test "items swap when no move would help" {
+  expect settled_loads([[8, 5, 4], [7, 6]], false) == [15, 15]
+}
+
+test "with equal counts, an item only moves from a larger group to a smaller one" {
+  expect settled_loads([[3, 3, 3], [3, 0, 0]], true) == [6, 6]
+  expect settled_loads([[6, 1], [1, 1]], true) == [7, 2]
+  expect settled_loads([[6, 1, 1], [1, 1]], true) == [7, 3]
+}
+
+test "an exchange that only trades the two loads isn't made" {
+  expect settled_loads([[3, 2], [2, 2]], false) == [5, 4]
+}
+
+test "groups between the heaviest and the lightest are evened out too" {
+  expect settled_loads([[99], [30, 30], [20, 20], [45]], false).sorted() == [45, 50, 50, 99]
+}
