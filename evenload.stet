@@ -2,6 +2,7 @@
 
 pub module
 
+import ./differencing
 import ./greedy
 import ./improve
 import ./layout { Layout, Placed }
@@ -11,6 +12,11 @@ pub data Item {
   weight: Int,       // Zero or more, in any unit.
   pin: Int? = none,  // The position of the group that this item has to be in.
 }
+
+// How the items are divided at first. Either way, moves and swaps then improve the result.
+pub type Method =
+  | greedy        // Puts each item in the lightest group so far, heaviest item first.
+  | differencing  // Karmarkar-Karp. It takes longer, and usually starts from a smaller gap.
 
 pub data Group {
   items: List<Int>,  // Positions in the list that was divided, in rising order.
@@ -51,8 +57,12 @@ Problem is Shown {
 
 // Divides the items among `group_count` groups. The same request always gives the same division.
 // With `equal_counts`, the groups' sizes differ by at most one, counting their pinned items.
-pub fn divide(items: [Item], group_count: Int, equal_counts: Bool = false) -> Division
-    fails Problem {
+pub fn divide(
+  items: [Item],
+  group_count: Int,
+  method: Method = :differencing,
+  equal_counts: Bool = false,
+) -> Division fails Problem {
   if group_count < 1 { fail :no_groups }
   total = checked_total(items, group_count)
 
@@ -66,9 +76,14 @@ pub fn divide(items: [Item], group_count: Int, equal_counts: Bool = false) -> Di
     fail :pins_prevent_equal_counts
   }
 
-  groups = greedy.choose_groups(order.map(item => items[item].weight), layout.tallies, equal_counts)
+  weights = order.map(item => items[item].weight)
+  groups = match method {
+    :greedy => greedy.choose_groups(weights, layout.tallies, equal_counts)
+    :differencing => differencing.choose_groups(weights, layout.tallies, equal_counts)
+  }
+
   for at, item in order {
-    layout.place(Placed { item, weight: items[item].weight, group: groups[at] })
+    layout.place(Placed { item, weight: weights[at], group: groups[at] })
   }
 
   if equal_counts and not has_equal_counts(layout.tallies) {

@@ -3,7 +3,7 @@ fn weighing(weights: [Int]) -> List<Item> { weights.map(weight => Item { weight 
 fn loads(division: Division) -> List<Int> { division.groups.map(group => group.load) }
 
 test "a division lists each group's items and load, and each item's group" {
-  expect divide(weighing([2, 9, 4, 3]), 2) == Division {
+  expect divide(weighing([2, 9, 4, 3]), 2, :greedy) == Division {
     groups: [Group { items: [1], load: 9 }, Group { items: [0, 2, 3], load: 9 }],
     group_of: [1, 0, 1, 1],
     gap: 0,
@@ -22,13 +22,13 @@ test "groups are left empty when there are too few items" {
 }
 
 test "items that weigh nothing are spread out" {
-  division = divide(weighing([0, 0, 0, 0, 0, 0]), 3)
+  division = divide(weighing([0, 0, 0, 0, 0, 0]), 3, each(Method.all))
   expect division.groups.all(group => group.items.size == 2)
 }
 
 test "pinned items stay put, and the others make up for them" {
   items = [Item { weight: 5, pin: 1 }, Item { weight: 4, pin: 1 }] + weighing([6, 3])
-  expect divide(items, 2).group_of == [1, 1, 0, 0]
+  expect divide(items, 2, each(Method.all)).group_of == [1, 1, 0, 0]
 }
 
 test "pins are kept however uneven they leave the groups" {
@@ -50,7 +50,7 @@ test "pinned items are counted, and refused if they rule out equal counts" {
 
 test "the weights may add up to the largest Int" {
   most = Int.max_value()
-  expect divide(weighing([most - 3, 2, 1]), 2).gap == most - 6
+  expect divide(weighing([most - 3, 2, 1]), 2, each(Method.all), each(false, true)).gap == most - 6
   expect divide(weighing([most]), 1).excess == 0
 }
 

@@ -9,6 +9,10 @@ pub fn Tally.with_item(self, weight: Int) -> Tally {
   Tally { load: @load + weight, count: @count + 1 }
 }
 
+pub fn Tally.plus(self, other: Tally) -> Tally {
+  Tally { load: @load + other.load, count: @count + other.count }
+}
+
 fn Tally.without_item(self, weight: Int) -> Tally {
   Tally { load: @load - weight, count: @count - 1 }
 }

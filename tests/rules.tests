@@ -1,10 +1,10 @@
 // Checks whole divisions against the spec's rules, the slow and obvious way. It uses only what a
 // caller can see, and works everything out again from the groups' lists of items.
 
-import evenload { Division, Item, divide }
+import evenload { Division, Item, Method, divide }
 import random
 
-data Request { items: List<Item>, group_count: Int, equal_counts: Bool }
+data Request { items: List<Item>, group_count: Int, method: Method, equal_counts: Bool }
 
 fn loads_of(request: Request, groups: [List<Int>]) -> List<Int> {
   groups.map(group => group.sum(item => request.items[item].weight))
@@ -92,7 +92,7 @@ fn expect_no_exchange_helps(request: Request, groups: [List<Int>]) {
 }
 
 fn answer(request: Request) -> Division {
-  divide(request.items, request.group_count, equal_counts: request.equal_counts)
+  divide(request.items, request.group_count, request.method, request.equal_counts)
 }
 
 fn expect_rules_hold(request: Request) {
@@ -114,7 +114,12 @@ type GroupCount = Int where 1 <= it <= 6
 
 test "the rules hold for any request" (drawn: List<(u16, u8?)>, group_count: GroupCount) {
   items = drawn.map(((weight, pin)) => Item { weight, pin: pin.map(n => Int(n) % group_count) })
-  expect_rules_hold(Request { items, group_count, equal_counts: each(false, true) })
+  expect_rules_hold(Request {
+    items,
+    group_count,
+    method: each(Method.all),
+    equal_counts: each(false, true),
+  })
 }
 
 // Generated lists tend to be short and half pinned. These have up to 24 items and few pins, with
@@ -127,11 +132,17 @@ test "the rules hold for requests with many free items" (seed: u32, group_count:
     pin: if rng.below(8) == 0 { rng.below(group_count) } else { none },
   })
 
-  expect_rules_hold(Request { items, group_count, equal_counts: each(false, true) })
+  expect_rules_hold(Request {
+    items,
+    group_count,
+    method: each(Method.all),
+    equal_counts: each(false, true),
+  })
 }
 
 test "the rules hold for every request of four small items in up to three groups" {
   group_count = each(1..=3)
+  method = each(Method.all)
   equal_counts = each(false, true)
   var choices = List<Item>()
   for weight in [0, 1, 3] {
@@ -142,6 +153,6 @@ test "the rules hold for every request of four small items in up to three groups
   n = choices.size
   for code in 0..n.pow(4) {
     items = List.filled_by(4, digit => choices[code / n.pow(digit) % n])
-    expect_rules_hold(Request { items, group_count, equal_counts })
+    expect_rules_hold(Request { items, group_count, method, equal_counts })
   }
 }
