@@ -2,13 +2,13 @@ import ./layout { Placed }
 
 // Settles a layout that starts with these weights in these groups, and returns its loads.
 fn settled_loads(groups: [List<Int>], equal_counts: Bool) -> List<Int> {
-  var all = List<Placed>()
+  var layout = Layout.new(groups.size)
   for group, weights in groups {
-    for weight in weights { all.push(Placed { item: all.size, weight, group }) }
+    for weight in weights {
+      layout.place(Placed { item: layout.free.size, weight, group })
+    }
   }
 
-  var layout = Layout.new(groups.size)
-  for placed in all.sorted_by(placed => -placed.weight) { layout.place(placed) }
   settle(edit layout, equal_counts)
   layout.tallies.map(tally => tally.load)
 }

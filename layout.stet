@@ -49,6 +49,16 @@ pub fn Layout.move(edit self, at: Int, to: Int) {
   @free[at].group = to
 }
 
+// Returns the load that shares a group with the free item at position `at`.
+pub fn Layout.rest(self, at: Int) -> Int { rest_of(@free[at], @tallies) }
+
+fn rest_of(placed: Placed, tallies: [Tally]) -> Int { tallies[placed.group].load - placed.weight }
+
+// Lists the free items heaviest first, and those of the same weight by rising rest.
+pub fn Layout.sort_free(edit self) {
+  @free.sort_by(placed => (-placed.weight, rest_of(placed, @tallies)))
+}
+
 pub fn Layout.in_item_order(self) -> List<Placed> {
   var all = @pinned + @free
   all.sort_by_int(placed => placed.item)

@@ -1,0 +1,86 @@
+// Divides far more items than the other tests do, checks the rules and prints the times. It takes
+// the number of items as an optional argument.
+
+import evenload { Division, Item, Method, divide }
+import random
+
+type Shape =
+  | uniform
+  | alike
+  | long_tail
+  | few_values
+  | tiny_and_huge
+  | mostly_pinned
+  | lopsided_pins
+
+fn make_item(shape: Shape, at: Int, group_count: Int, edit rng: random.Rng) -> Item {
+  uniform = rng.below(1_000_000_000)
+  match shape {
+    :uniform => Item { weight: uniform }
+    :alike => Item { weight: 1_000_000_000 + uniform }
+    :long_tail => Item { weight: uniform >> rng.below(30) }
+    :few_values => Item { weight: rng.below(10) }
+    :tiny_and_huge => Item { weight: if at < group_count * 5 / 2 { uniform } else { 1 } }
+    :mostly_pinned => Item {
+      weight: uniform,
+      pin: if at % 11 == 0 { none } else { at % group_count },
+    }
+    :lopsided_pins => Item { weight: uniform, pin: if at % group_count == 0 { 0 } else { none } }
+  }
+}
+
+fn free_weights(items: [Item], members: [Int]) -> List<Int> {
+  members.filter(at => items[at].pin is none).map(at => items[at].weight).sorted()
+}
+
+fn could_narrow_the_gap(items: [Item], division: Division, equal_counts: Bool) -> Bool {
+  heavy = division.groups.max_by(group => group.load) else panic("there is a group")
+  light = division.groups.min_by(group => group.load) else panic("there is a group")
+
+  // A move is a swap for something that weighs nothing.
+  var returns = free_weights(items, light.items)
+  if not equal_counts or heavy.items.size > light.items.size { returns.insert(0, 0) }
+  free_weights(items, heavy.items).any(weight => {
+    lighter_count = returns.partition_point(other => other < weight)
+    lighter_count > 0 and weight - returns[lighter_count - 1] < heavy.load - light.load
+  })
+}
+
+fn check(items: [Item], division: Division, equal_counts: Bool) {
+  placed = division.groups.flat_map(group => group.items).sorted()
+  if placed != List.filled_by(items.size, at => at) { panic("an item was lost or repeated") }
+
+  for at, group in division.groups {
+    if group.load != group.items.sum(item => items[item].weight) { panic("a load is wrong") }
+    if group.items.any(item => items[item].pin is some(pin) and pin != at) { panic("a pin moved") }
+  }
+
+  sizes = division.groups.map(group => group.items.size).sorted()
+  if equal_counts and sizes[sizes.size - 1] - sizes[0] > 1 { panic("the counts aren't equal") }
+  if could_narrow_the_gap(items, division, equal_counts) { panic("an exchange was missed") }
+}
+
+fn main() {
+  item_count = match Env.args() {
+    [count] => count.to_int() else panic("the argument is a number of items")
+    else => 100_003
+  }
+
+  var rng = random.new(1)
+  for shape in Shape.all {
+    for group_count in [8, 1000, item_count * 3 / 10] {
+      items = List.filled_by(item_count, at => make_item(shape, at, group_count, edit rng))
+      var line = "{shape}, {group_count} groups:".pad_end(30)
+      for method in Method.all {
+        for equal_counts in [false, true] {
+          start = Clock.monotonic()
+          division = divide(items, group_count, method, equal_counts)
+          line.add("{(Clock.monotonic() - start).ms()} ms, gap {division.gap}".pad_end(28))
+          check(items, division, equal_counts)
+        }
+      }
+
+      Console.print(line)
+    }
+  }
+}
