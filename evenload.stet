@@ -96,6 +96,11 @@ pub fn divide(
 
 // Checks each item, and returns the total weight. Since that fits in an Int, so does every load.
 fn checked_total(items: [Item], group_count: Int) -> Int fails Problem {
+  claim if succeeds { result == items.sum(item => item.weight) }
+  claim if succeeds {
+    every item in items { item.weight >= 0 }
+  }
+
   var total = 0
   for at, item in items {
     if item.weight < 0 { fail :negative_weight(at) }

@@ -26,17 +26,37 @@ pub type Layout {
   pub readonly free: List<Placed>,
   pub readonly tallies: List<Tally>,
 }
+  claim every placed in @pinned { 0 <= placed.group < @tallies.size and placed.weight >= 0 }
+  claim every placed in @free { 0 <= placed.group < @tallies.size and placed.weight >= 0 }
+
+  // The tallies are never out of date.
+  claim every group, tally in @tallies {
+    tally.load == load_in(@pinned, group) + load_in(@free, group)
+      and tally.count == count_in(@pinned, group) + count_in(@free, group)
+  }
+
+pub spec fn load_in(all: [Placed], group: Int) -> Int {
+  all.sum(placed => if placed.group == group { placed.weight } else { 0 })
+}
+
+pub spec fn count_in(all: [Placed], group: Int) -> Int {
+  all.count(placed => placed.group == group)
+}
 
 pub fn Layout.new(group_count: Int) -> Layout {
   Layout { pinned: [], free: [], tallies: List.filled(group_count, Tally {}) }
 }
 
 pub fn Layout.pin(edit self, placed: Placed) {
+  proved require placed.weight >= 0
+
   @tallies[placed.group] = @tallies[placed.group].with_item(placed.weight)
   @pinned.push(placed)
 }
 
 pub fn Layout.place(edit self, placed: Placed) {
+  proved require placed.weight >= 0
+
   @tallies[placed.group] = @tallies[placed.group].with_item(placed.weight)
   @free.push(placed)
 }
