@@ -6,13 +6,48 @@
 // helps any pair of groups once the rests rise as the weights fall, and getting there is a sort.
 
 import ./layout { Layout }
+import ./quota { counts_are_within_one }
+
+// Whether moving a free item to a group is permitted, and brings the two groups closer together.
+pub spec fn move_helps(layout: Layout, at: Int, to: Int, equal_counts: Bool) -> Bool {
+  placed = layout.free[at]
+  (giver, taker) = (layout.tallies[placed.group], layout.tallies[to])
+  0 < placed.weight < giver.load - taker.load and (not equal_counts or giver.count > taker.count)
+}
+
+// Whether the first of two free items is the heavier, and swapping them brings their groups closer.
+pub spec fn swap_helps(layout: Layout, heavy: Int, light: Int) -> Bool {
+  (a, b) = (layout.free[heavy], layout.free[light])
+  0 < a.weight - b.weight < layout.tallies[a.group].load - layout.tallies[b.group].load
+}
+
+pub spec fn no_move_helps(layout: Layout, equal_counts: Bool) -> Bool {
+  every at in 0..layout.free.size {
+    every to in 0..layout.tallies.size { not move_helps(layout, at, to, equal_counts) }
+  }
+}
+
+pub spec fn no_swap_helps(layout: Layout) -> Bool {
+  every heavy in 0..layout.free.size {
+    every light in 0..layout.free.size { not swap_helps(layout, heavy, light) }
+  }
+}
 
 pub fn settle(edit layout: Layout, equal_counts: Bool) {
+  proved require not equal_counts or counts_are_within_one(layout.tallies)
+  claim not equal_counts or counts_are_within_one(layout.tallies)
+  claim no_move_helps(layout, equal_counts) and no_swap_helps(layout)
+
   loop {
+    invariant not equal_counts or counts_are_within_one(layout.tallies)
+
     layout.sort_free()
     moved = sweep_moves(edit layout, equal_counts)
     swapped = comb(edit layout)
-    if not moved and not swapped { return }
+    if not moved and not swapped {
+      proof neighbors_settle_all(layout)
+      return
+    }
   }
 }
 
@@ -32,12 +67,27 @@ fn is_better(a: Receiver, b: Receiver) -> Bool { a < b }
 // Offers each item to the best receiver, and returns whether any moved. A group that gives an item
 // away keeps its old rank until the next sweep, which only delays a move.
 fn sweep_moves(edit layout: Layout, equal_counts: Bool) -> Bool {
+  proved require not equal_counts or counts_are_within_one(layout.tallies)
+  claim not equal_counts or counts_are_within_one(layout.tallies)
+  claim result or (identical(layout, old layout) and no_move_helps(layout, equal_counts))
+
   receivers = List.filled_by(layout.tallies.size, group => receiver(layout, group, equal_counts))
   var queue = Heap.of(receivers, is_better), moved = false
   var best = queue.pop(is_better) else panic("there is at least one group")
+  spec first = best.group
+  prove 0 <= first < layout.tallies.size and best == receiver(layout, first, equal_counts)
+  prove every to in 0..layout.tallies.size {
+    not is_better(receiver(layout, to, equal_counts), best)
+  }
 
   // The largest rests are at the end of the list, and should get the lightest receivers.
   for at in reverse 0..layout.free.size {
+    invariant not equal_counts or counts_are_within_one(layout.tallies)
+    invariant layout.free.size == old layout.free.size
+    invariant moved or (identical(layout, old layout) and best.group == first)
+    invariant moved
+      or every done in at..layout.free.size { not move_helps(layout, done, first, equal_counts) }
+
     if try_move(edit layout, at, best.group, equal_counts) {
       moved = true
       queue.push(receiver(layout, best.group, equal_counts), is_better)
@@ -52,10 +102,27 @@ fn sweep_moves(edit layout: Layout, equal_counts: Bool) -> Bool {
 // does, and returns whether it made any. Trying only neighbors would settle the layout too, but
 // with many groups that takes thousands of rounds.
 fn comb(edit layout: Layout) -> Bool {
+  claim if counts_are_within_one(old layout.tallies) { counts_are_within_one(layout.tallies) }
+  claim result or identical(layout, old layout)
+  claim result or every at in 1..layout.free.size { not swap_helps(layout, at - 1, at) }
+
   var stride = layout.free.size, swapped = false
   while stride > 1 {
+    invariant if counts_are_within_one(old layout.tallies) { counts_are_within_one(layout.tallies) }
+    invariant swapped or identical(layout, old layout)
+    invariant swapped
+      or stride > 1
+      or every at in 1..layout.free.size { not swap_helps(layout, at - 1, at) }
+
     stride = stride * 2 / 3
     for at in stride..layout.free.size {
+      invariant if counts_are_within_one(old layout.tallies) {
+        counts_are_within_one(layout.tallies)
+      }
+
+      invariant swapped or identical(layout, old layout)
+      invariant swapped or every done in stride..at { not swap_helps(layout, done - stride, done) }
+
       if try_swap(edit layout, at - stride, at) { swapped = true }
     }
   }
@@ -65,6 +132,11 @@ fn comb(edit layout: Layout) -> Bool {
 
 // Moves a free item if that's permitted, and brings the two groups closer together.
 fn try_move(edit layout: Layout, at: Int, to: Int, equal_counts: Bool) -> Bool {
+  proved require not equal_counts or counts_are_within_one(layout.tallies)
+  claim not equal_counts or counts_are_within_one(layout.tallies)
+  claim result or identical(layout, old layout)
+  claim if 0 <= to < layout.tallies.size { result == move_helps(old layout, at, to, equal_counts) }
+
   placed = layout.free[at]
   if placed.weight == 0 or layout.rest(at) <= layout.tallies[to].load { return false }
   if equal_counts and layout.tallies[placed.group].count <= layout.tallies[to].count {
@@ -77,6 +149,10 @@ fn try_move(edit layout: Layout, at: Int, to: Int, equal_counts: Bool) -> Bool {
 
 // Swaps two free items if the first is the heavier, and that brings their groups closer together.
 fn try_swap(edit layout: Layout, heavy: Int, light: Int) -> Bool {
+  claim if counts_are_within_one(old layout.tallies) { counts_are_within_one(layout.tallies) }
+  claim result or identical(layout, old layout)
+  claim result == swap_helps(old layout, heavy, light)
+
   if layout.free[heavy].weight <= layout.free[light].weight { return false }
   if layout.rest(heavy) <= layout.rest(light) { return false }
 
@@ -84,4 +160,16 @@ fn try_swap(edit layout: Layout, heavy: Int, light: Int) -> Bool {
   layout.move(heavy, layout.free[light].group)
   layout.move(light, heavy_group)
   true
+}
+
+// In a sorted layout where no neighbors would swap, the rests rise all the way along.
+proof fn neighbors_settle_all(layout: Layout) {
+  require layout.is_sorted()
+  require every at in 1..layout.free.size { not swap_helps(layout, at - 1, at) }
+  claim no_swap_helps(layout)
+
+  prove every at in 1..layout.free.size { layout.rest(at - 1) <= layout.rest(at) }
+  prove every j in 0..layout.free.size {
+    every i in 0..j { layout.rest(i) <= layout.rest(j) }
+  }
 }

@@ -76,7 +76,19 @@ fn rest_of(placed: Placed, tallies: [Tally]) -> Int { tallies[placed.group].load
 
 // Lists the free items heaviest first, and those of the same weight by rising rest.
 pub fn Layout.sort_free(edit self) {
+  claim is_permutation(@free, old @free) and @pinned == old @pinned and @tallies == old @tallies
+  claim @is_sorted()
+
   @free.sort_by(placed => (-placed.weight, rest_of(placed, @tallies)))
+}
+
+pub spec fn Layout.is_sorted(self) -> Bool {
+  every j in 0..@free.size {
+    every i in 0..j {
+      @free[i].weight > @free[j].weight
+        or (@free[i].weight == @free[j].weight and @rest(i) <= @rest(j))
+    }
+  }
 }
 
 pub fn Layout.in_item_order(self) -> List<Placed> {
