@@ -33,12 +33,21 @@ pub spec fn no_swap_helps(layout: Layout) -> Bool {
   }
 }
 
+// Bringing two groups closer together always lowers this, which is why the pass comes to an end.
+spec fn unevenness(layout: Layout) -> Int {
+  claim result >= 0
+
+  layout.tallies.sum(tally => tally.load * tally.load)
+}
+
 pub fn settle(edit layout: Layout, equal_counts: Bool) {
   proved require not equal_counts or counts_are_within_one(layout.tallies)
   claim not equal_counts or counts_are_within_one(layout.tallies)
   claim no_move_helps(layout, equal_counts) and no_swap_helps(layout)
+  claim terminates
 
   loop {
+    decreases unevenness(layout)
     invariant not equal_counts or counts_are_within_one(layout.tallies)
 
     layout.sort_free()
@@ -70,6 +79,7 @@ fn sweep_moves(edit layout: Layout, equal_counts: Bool) -> Bool {
   proved require not equal_counts or counts_are_within_one(layout.tallies)
   claim not equal_counts or counts_are_within_one(layout.tallies)
   claim result or (identical(layout, old layout) and no_move_helps(layout, equal_counts))
+  claim if result { unevenness(layout) < unevenness(old layout) }
 
   receivers = List.filled_by(layout.tallies.size, group => receiver(layout, group, equal_counts))
   var queue = Heap.of(receivers, is_better), moved = false
@@ -84,6 +94,7 @@ fn sweep_moves(edit layout: Layout, equal_counts: Bool) -> Bool {
   for at in reverse 0..layout.free.size {
     invariant not equal_counts or counts_are_within_one(layout.tallies)
     invariant layout.free.size == old layout.free.size
+    invariant if moved { unevenness(layout) < unevenness(old layout) }
     invariant moved or (identical(layout, old layout) and best.group == first)
     invariant moved
       or every done in at..layout.free.size { not move_helps(layout, done, first, equal_counts) }
@@ -104,10 +115,12 @@ fn sweep_moves(edit layout: Layout, equal_counts: Bool) -> Bool {
 fn comb(edit layout: Layout) -> Bool {
   claim if counts_are_within_one(old layout.tallies) { counts_are_within_one(layout.tallies) }
   claim result or identical(layout, old layout)
+  claim if result { unevenness(layout) < unevenness(old layout) }
   claim result or every at in 1..layout.free.size { not swap_helps(layout, at - 1, at) }
 
   var stride = layout.free.size, swapped = false
   while stride > 1 {
+    invariant if swapped { unevenness(layout) < unevenness(old layout) }
     invariant if counts_are_within_one(old layout.tallies) { counts_are_within_one(layout.tallies) }
     invariant swapped or identical(layout, old layout)
     invariant swapped
@@ -116,6 +129,7 @@ fn comb(edit layout: Layout) -> Bool {
 
     stride = stride * 2 / 3
     for at in stride..layout.free.size {
+      invariant if swapped { unevenness(layout) < unevenness(old layout) }
       invariant if counts_are_within_one(old layout.tallies) {
         counts_are_within_one(layout.tallies)
       }
@@ -135,6 +149,7 @@ fn try_move(edit layout: Layout, at: Int, to: Int, equal_counts: Bool) -> Bool {
   proved require not equal_counts or counts_are_within_one(layout.tallies)
   claim not equal_counts or counts_are_within_one(layout.tallies)
   claim result or identical(layout, old layout)
+  claim if result { unevenness(layout) < unevenness(old layout) }
   claim if 0 <= to < layout.tallies.size { result == move_helps(old layout, at, to, equal_counts) }
 
   placed = layout.free[at]
@@ -151,6 +166,7 @@ fn try_move(edit layout: Layout, at: Int, to: Int, equal_counts: Bool) -> Bool {
 fn try_swap(edit layout: Layout, heavy: Int, light: Int) -> Bool {
   claim if counts_are_within_one(old layout.tallies) { counts_are_within_one(layout.tallies) }
   claim result or identical(layout, old layout)
+  claim if result { unevenness(layout) < unevenness(old layout) }
   claim result == swap_helps(old layout, heavy, light)
 
   if layout.free[heavy].weight <= layout.free[light].weight { return false }
@@ -159,6 +175,7 @@ fn try_swap(edit layout: Layout, heavy: Int, light: Int) -> Bool {
   heavy_group = layout.free[heavy].group
   layout.move(heavy, layout.free[light].group)
   layout.move(light, heavy_group)
+  proof transfer_evens_out(old layout, layout, heavy_group, old layout.free[light].group)
   true
 }
 
@@ -172,4 +189,33 @@ proof fn neighbors_settle_all(layout: Layout) {
   prove every j in 0..layout.free.size {
     every i in 0..j { layout.rest(i) <= layout.rest(j) }
   }
+}
+
+// Passing on some load, but less than the gap between the two groups, makes them more even.
+proof fn transfer_evens_out(before: Layout, after: Layout, from: Int, to: Int) {
+  require 0 <= from < before.tallies.size, 0 <= to < before.tallies.size
+  require after.tallies.size == before.tallies.size
+  require after.tallies
+    == before.tallies.with_item_at(from, after.tallies[from]).with_item_at(to, after.tallies[to])
+  require after.tallies[from].load + after.tallies[to].load
+    == before.tallies[from].load + before.tallies[to].load
+  require before.tallies[to].load < after.tallies[to].load < before.tallies[from].load
+  claim unevenness(after) < unevenness(before)
+
+  halfway = before.tallies.with_item_at(from, after.tallies[from])
+  sum_with(before.tallies, from, after.tallies[from], tally => tally.load * tally.load)
+  sum_with(halfway, to, after.tallies[to], tally => tally.load * tally.load)
+  squares_shrink(
+    before.tallies[from].load,
+    before.tallies[to].load,
+    after.tallies[from].load,
+    after.tallies[to].load,
+  )
+}
+
+proof fn squares_shrink(high: Int, low: Int, new_high: Int, new_low: Int) {
+  require new_high + new_low == high + low, low < new_low < high
+  claim new_high * new_high + new_low * new_low < high * high + low * low
+
+  prove (new_low - low) * (high - new_low) > 0
 }
