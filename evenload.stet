@@ -2,11 +2,13 @@
 
 pub module
 
+part promises, proofs/evenload
+
 import ./differencing
 import ./greedy
 import ./improve
-import ./layout { Layout, Placed }
-import ./quota { Quota, has_equal_counts }
+import ./layout { Layout, Placed, Tally, count_in, have_same_items, load_in, without_groups }
+import ./quota { Quota, counts_are_within_one, has_equal_counts }
 
 pub data Item {
   weight: Int,       // Zero or more, in any unit.
@@ -63,46 +65,46 @@ pub fn divide(
   method: Method = :differencing,
   equal_counts: Bool = false,
 ) -> Division fails Problem {
+  claim if not is_well_formed(items, group_count) { fails }
+  claim if is_well_formed(items, group_count) and not equal_counts { succeeds }
+  claim if succeeds {
+    result.groups.size == group_count and has_each_item_once(result, items)
+  }
+
+  claim if succeeds { keeps_pins(result, items) }
+  claim if succeeds and equal_counts { has_sizes_within_one(result) }
+  claim if succeeds { no_move_narrows(result, items, equal_counts) }
+  claim if succeeds { no_swap_narrows(result, items) }
+  claim if succeeds {
+    has_true_loads(result, items) and has_gap_for(result, items.sum(item => item.weight))
+  }
+
   if group_count < 1 { fail :no_groups }
   total = checked_total(items, group_count)
-
-  var layout = Layout.new(group_count)
-  for at, item in items {
-    if item.pin is some(group) { layout.pin(Placed { item: at, weight: item.weight, group }) }
-  }
-
-  order = free_items_heaviest_first(items)
-  if equal_counts and Quota.for_adding(order.size, layout.tallies) is none {
-    fail :pins_prevent_equal_counts
-  }
-
-  weights = order.map(item => items[item].weight)
-  groups = match method {
-    :greedy => greedy.choose_groups(weights, layout.tallies, equal_counts)
-    :differencing => differencing.choose_groups(weights, layout.tallies, equal_counts)
-  }
-
-  for at, item in order {
-    layout.place(Placed { item, weight: weights[at], group: groups[at] })
-  }
-
-  if equal_counts and not has_equal_counts(layout.tallies) {
-    panic("a method keeps the counts equal when it's asked to")
-  }
-
+  var layout = first_layout(items, group_count, method, equal_counts)
+  spec first = layout
   improve.settle(edit layout, equal_counts)
-  describe(layout, total)
+  proof still_holds(first, layout, items)
+
+  placements = layout.in_item_order()
+  proof placements_line_up(layout, placements, items)
+  division = describe(placements, layout.tallies, total)
+  proof describes_the_layout(division, layout, placements, items)
+  proof stays_settled(division, layout, placements, items, equal_counts)
+  division
 }
 
 // Checks each item, and returns the total weight. Since that fits in an Int, so does every load.
 fn checked_total(items: [Item], group_count: Int) -> Int fails Problem {
+  proved require group_count >= 1
+  claim succeeds == is_well_formed(items, group_count)
   claim if succeeds { result == items.sum(item => item.weight) }
-  claim if succeeds {
-    every item in items { item.weight >= 0 }
-  }
 
   var total = 0
   for at, item in items {
+    invariant total == items[..at].sum(item => item.weight)
+    invariant every done in items[..at] { is_valid_item(done, group_count) }
+
     if item.weight < 0 { fail :negative_weight(at) }
     if item.pin is some(group) and not (0 <= group < group_count) { fail :pin_out_of_range(at) }
     total = total.checked_add(item.weight) else fail :total_too_large
@@ -111,25 +113,80 @@ fn checked_total(items: [Item], group_count: Int) -> Int fails Problem {
   total
 }
 
-// Returns the positions of the items that aren't pinned. Those of the same weight keep their order.
-fn free_items_heaviest_first(items: [Item]) -> List<Int> {
-  var order = List.filled_by(items.size, item => item)
-  order.retain(item => items[item].pin is none)
-  order.sort_by_int(item => -items[item].weight)
-  order
+// Places the pinned items, and then the others where the method chooses.
+fn first_layout(items: [Item], group_count: Int, method: Method, equal_counts: Bool) -> Layout
+    fails Problem {
+  proved require is_well_formed(items, group_count)
+  claim equal_counts or succeeds
+  claim if succeeds { result.tallies.size == group_count and holds(result, items) }
+  claim if succeeds and equal_counts { counts_are_within_one(result.tallies) }
+
+  var layout = Layout.new(group_count), free = List<Int>()
+  for at, item in items {
+    invariant layout.tallies.size == group_count and layout.free.size == 0
+    invariant is_permutation(layout.pinned.map(placed => placed.item) + free, range_list(0, at))
+    invariant every placed in layout.pinned {
+      is_item(placed, items) and items[placed.item].pin == placed.group
+    }
+
+    invariant every other in free { 0 <= other < items.size and items[other].pin is none }
+
+    match item.pin {
+      some(group) => layout.pin(Placed { item: at, weight: item.weight, group })
+      none => free.push(at)
+    }
+  }
+
+  if equal_counts and Quota.for_adding(free.size, layout.tallies) is none {
+    fail :pins_prevent_equal_counts
+  }
+
+  free.sort_by_int(item => -items[item].weight)
+  weights = free.map(item => items[item].weight)
+  groups = match method {
+    :greedy => greedy.choose_groups(weights, layout.tallies, equal_counts)
+    :differencing => differencing.choose_groups(weights, layout.tallies, equal_counts)
+  }
+
+  spec pinned = layout.pinned
+  for at, item in free {
+    invariant layout.tallies.size == group_count and layout.pinned == pinned
+    invariant layout.free.map(placed => placed.item) == free[..at]
+    invariant every placed in layout.free {
+      is_item(placed, items) and items[placed.item].pin is none
+    }
+
+    layout.place(Placed { item, weight: weights[at], group: groups[at] })
+  }
+
+  if equal_counts and not has_equal_counts(layout.tallies) {
+    panic("a method keeps the counts equal when it's asked to")
+  }
+
+  layout
 }
 
-fn describe(layout: Layout, total: Int) -> Division {
-  group_of = layout.in_item_order().map(placed => placed.group)
-  var groups = layout.tallies.map(tally => Group { items: [], load: tally.load })
-  for item, group in group_of { groups[group].items.push(item) }
+// `placements` has an entry for each item, in the caller's order.
+fn describe(placements: [Placed], tallies: [Tally], total: Int) -> Division {
+  claim describes(result, placements, tallies)
+  claim has_gap_for(result, total)
+
+  var groups = tallies.map(tally => Group { items: [], load: tally.load })
+  for at, placed in placements {
+    invariant groups.size == tallies.size
+    invariant every g, group in groups {
+      group.load == tallies[g].load and group.items == members(placements[..at], g)
+    }
+
+    groups[placed.group].items.push(placed.item)
+  }
 
   loads = groups.map(group => group.load)
   heaviest = loads.max() else panic("there is at least one group")
   lightest = loads.min() else panic("there is at least one group")
   Division {
     groups,
-    group_of,
+    group_of: placements.map(placed => placed.group),
     gap: heaviest - lightest,
     excess: heaviest - total.ceil_div(groups.size),
   }

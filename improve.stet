@@ -5,7 +5,7 @@
 // Swapping two items narrows it exactly when the heavier item also has the larger rest. So no swap
 // helps any pair of groups once the rests rise as the weights fall, and getting there is a sort.
 
-import ./layout { Layout }
+import ./layout { Layout, have_same_items }
 import ./quota { counts_are_within_one }
 
 // Whether moving a free item to a group is permitted, and brings the two groups closer together.
@@ -42,12 +42,14 @@ spec fn unevenness(layout: Layout) -> Int {
 
 pub fn settle(edit layout: Layout, equal_counts: Bool) {
   proved require not equal_counts or counts_are_within_one(layout.tallies)
+  claim have_same_items(layout, old layout)
   claim not equal_counts or counts_are_within_one(layout.tallies)
   claim no_move_helps(layout, equal_counts) and no_swap_helps(layout)
   claim terminates
 
   loop {
     decreases unevenness(layout)
+    invariant have_same_items(layout, old layout)
     invariant not equal_counts or counts_are_within_one(layout.tallies)
 
     layout.sort_free()
@@ -77,6 +79,7 @@ fn is_better(a: Receiver, b: Receiver) -> Bool { a < b }
 // away keeps its old rank until the next sweep, which only delays a move.
 fn sweep_moves(edit layout: Layout, equal_counts: Bool) -> Bool {
   proved require not equal_counts or counts_are_within_one(layout.tallies)
+  claim have_same_items(layout, old layout)
   claim not equal_counts or counts_are_within_one(layout.tallies)
   claim result or (identical(layout, old layout) and no_move_helps(layout, equal_counts))
   claim if result { unevenness(layout) < unevenness(old layout) }
@@ -92,6 +95,7 @@ fn sweep_moves(edit layout: Layout, equal_counts: Bool) -> Bool {
 
   // The largest rests are at the end of the list, and should get the lightest receivers.
   for at in reverse 0..layout.free.size {
+    invariant have_same_items(layout, old layout)
     invariant not equal_counts or counts_are_within_one(layout.tallies)
     invariant layout.free.size == old layout.free.size
     invariant if moved { unevenness(layout) < unevenness(old layout) }
@@ -113,6 +117,7 @@ fn sweep_moves(edit layout: Layout, equal_counts: Bool) -> Bool {
 // does, and returns whether it made any. Trying only neighbors would settle the layout too, but
 // with many groups that takes thousands of rounds.
 fn comb(edit layout: Layout) -> Bool {
+  claim have_same_items(layout, old layout)
   claim if counts_are_within_one(old layout.tallies) { counts_are_within_one(layout.tallies) }
   claim result or identical(layout, old layout)
   claim if result { unevenness(layout) < unevenness(old layout) }
@@ -120,6 +125,7 @@ fn comb(edit layout: Layout) -> Bool {
 
   var stride = layout.free.size, swapped = false
   while stride > 1 {
+    invariant have_same_items(layout, old layout)
     invariant if swapped { unevenness(layout) < unevenness(old layout) }
     invariant if counts_are_within_one(old layout.tallies) { counts_are_within_one(layout.tallies) }
     invariant swapped or identical(layout, old layout)
@@ -129,6 +135,7 @@ fn comb(edit layout: Layout) -> Bool {
 
     stride = stride * 2 / 3
     for at in stride..layout.free.size {
+      invariant have_same_items(layout, old layout)
       invariant if swapped { unevenness(layout) < unevenness(old layout) }
       invariant if counts_are_within_one(old layout.tallies) {
         counts_are_within_one(layout.tallies)
@@ -147,6 +154,7 @@ fn comb(edit layout: Layout) -> Bool {
 // Moves a free item if that's permitted, and brings the two groups closer together.
 fn try_move(edit layout: Layout, at: Int, to: Int, equal_counts: Bool) -> Bool {
   proved require not equal_counts or counts_are_within_one(layout.tallies)
+  claim have_same_items(layout, old layout)
   claim not equal_counts or counts_are_within_one(layout.tallies)
   claim result or identical(layout, old layout)
   claim if result { unevenness(layout) < unevenness(old layout) }
@@ -164,6 +172,7 @@ fn try_move(edit layout: Layout, at: Int, to: Int, equal_counts: Bool) -> Bool {
 
 // Swaps two free items if the first is the heavier, and that brings their groups closer together.
 fn try_swap(edit layout: Layout, heavy: Int, light: Int) -> Bool {
+  claim have_same_items(layout, old layout)
   claim if counts_are_within_one(old layout.tallies) { counts_are_within_one(layout.tallies) }
   claim result or identical(layout, old layout)
   claim if result { unevenness(layout) < unevenness(old layout) }

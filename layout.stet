@@ -43,6 +43,17 @@ pub spec fn count_in(all: [Placed], group: Int) -> Int {
   all.count(placed => placed.group == group)
 }
 
+// Whether two layouts differ only in their free items' groups and order.
+pub spec fn have_same_items(a: Layout, b: Layout) -> Bool {
+  a.pinned == b.pinned
+    and a.tallies.size == b.tallies.size
+    and is_permutation(without_groups(a.free), without_groups(b.free))
+}
+
+pub spec fn without_groups(all: [Placed]) -> [(Int, Int)] {
+  all.map(placed => (placed.item, placed.weight))
+}
+
 pub fn Layout.new(group_count: Int) -> Layout {
   Layout { pinned: [], free: [], tallies: List.filled(group_count, Tally {}) }
 }
@@ -63,6 +74,8 @@ pub fn Layout.place(edit self, placed: Placed) {
 
 // Puts the free item at position `at` in another group.
 pub fn Layout.move(edit self, at: Int, to: Int) {
+  claim without_groups(@free) == without_groups(old @free)
+
   placed = @free[at]
   @tallies[placed.group] = @tallies[placed.group].without_item(placed.weight)
   @tallies[to] = @tallies[to].with_item(placed.weight)
@@ -76,10 +89,11 @@ fn rest_of(placed: Placed, tallies: [Tally]) -> Int { tallies[placed.group].load
 
 // Lists the free items heaviest first, and those of the same weight by rising rest.
 pub fn Layout.sort_free(edit self) {
-  claim is_permutation(@free, old @free) and @pinned == old @pinned and @tallies == old @tallies
+  claim have_same_items(self, old self) and @tallies == old @tallies
   claim @is_sorted()
 
   @free.sort_by(placed => (-placed.weight, rest_of(placed, @tallies)))
+  proof permutation_map(@free, old @free, placed => (placed.item, placed.weight))
 }
 
 pub spec fn Layout.is_sorted(self) -> Bool {
@@ -92,6 +106,8 @@ pub spec fn Layout.is_sorted(self) -> Bool {
 }
 
 pub fn Layout.in_item_order(self) -> List<Placed> {
+  claim is_permutation(result, @pinned + @free) and result.sorted((a, b) => a.item < b.item)
+
   var all = @pinned + @free
   all.sort_by_int(placed => placed.item)
   all

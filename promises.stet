@@ -1,0 +1,88 @@
+// The terms that the claims on `divide` are written in. They only read what a caller can see, and
+// are never compiled.
+
+part of evenload
+
+pub spec fn is_well_formed(items: [Item], group_count: Int) -> Bool {
+  group_count >= 1
+    and (every item in items { is_valid_item(item, group_count) })
+    and items.sum(item => item.weight) <= Int.max_value()
+}
+
+pub spec fn is_valid_item(item: Item, group_count: Int) -> Bool {
+  item.weight >= 0 and (item.pin is none or (item.pin is some(group) and 0 <= group < group_count))
+}
+
+// Each item is listed once by the group that `group_of` names, and no group lists anything else.
+pub spec fn has_each_item_once(division: Division, items: [Item]) -> Bool {
+  division.group_of.size == items.size
+    and (every item, g in division.group_of {
+      0 <= g < division.groups.size and division.groups[g].items.count_of(item) == 1
+    })
+    and every g, group in division.groups {
+      every item in group.items { division.group_of.get(item) == g }
+    }
+}
+
+pub spec fn keeps_pins(division: Division, items: [Item]) -> Bool {
+  every at, item in items {
+    if item.pin is some(group) { division.group_of.get(at) == group }
+  }
+}
+
+pub spec fn has_sizes_within_one(division: Division) -> Bool {
+  every a in division.groups {
+    every b in division.groups { a.items.size <= b.items.size + 1 }
+  }
+}
+
+// Whether two groups would be closer together if one passed this much load to the other.
+pub spec fn narrows(giver: Group, taker: Group, amount: Int) -> Bool {
+  ((giver.load - amount) - (taker.load + amount)).abs() < (giver.load - taker.load).abs()
+}
+
+// Counts that are within one of each other only stay so if an item goes to a smaller group.
+pub spec fn no_move_narrows(division: Division, items: [Item], equal_counts: Bool) -> Bool {
+  every giver in division.groups {
+    every taker in division.groups {
+      every item in giver.items {
+        if items[item].pin is none and (not equal_counts or giver.items.size > taker.items.size) {
+          not narrows(giver, taker, items[item].weight)
+        }
+      }
+    }
+  }
+}
+
+pub spec fn no_swap_narrows(division: Division, items: [Item]) -> Bool {
+  every giver in division.groups {
+    every taker in division.groups {
+      every given in giver.items {
+        every taken in taker.items {
+          if items[given].pin is none and items[taken].pin is none {
+            not narrows(giver, taker, items[given].weight - items[taken].weight)
+          }
+        }
+      }
+    }
+  }
+}
+
+pub spec fn has_true_loads(division: Division, items: [Item]) -> Bool {
+  every group in division.groups {
+    group.load == group.items.sum(item => weight_of(items, item))
+  }
+}
+
+pub spec fn weight_of(items: [Item], at: Int) -> Int { items.get(at)?.weight else 0 }
+
+pub spec fn has_gap_for(division: Division, total: Int) -> Bool {
+  groups = division.groups
+  any heaviest in groups {
+    any lightest in groups {
+      (every group in groups { lightest.load <= group.load <= heaviest.load })
+        and division.gap == heaviest.load - lightest.load
+        and division.excess == heaviest.load - total.ceil_div(groups.size)
+    }
+  }
+}

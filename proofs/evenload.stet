@@ -1,0 +1,148 @@
+// Carries what's known about a settled Layout over to the Division that the caller gets.
+
+part of evenload
+
+spec fn is_item(placed: Placed, items: [Item]) -> Bool {
+  0 <= placed.item < items.size and placed.weight == items[placed.item].weight
+}
+
+// The layout has each of the caller's items once, and is true to their weights and pins.
+spec fn holds(layout: Layout, items: [Item]) -> Bool {
+  is_permutation(
+    layout.pinned.map(placed => placed.item) + layout.free.map(placed => placed.item),
+    range_list(0, items.size),
+  )
+    and (every placed in layout.pinned {
+      is_item(placed, items) and items[placed.item].pin == placed.group
+    })
+    and every placed in layout.free { is_item(placed, items) and items[placed.item].pin is none }
+}
+
+spec fn lines_up(placements: [Placed], items: [Item]) -> Bool {
+  placements.size == items.size
+    and every at, placed in placements { placed.item == at and placed.weight == items[at].weight }
+}
+
+spec fn members(placements: [Placed], group: Int) -> [Int] {
+  placements.filter(placed => placed.group == group).map(placed => placed.item)
+}
+
+spec fn describes(division: Division, placements: [Placed], tallies: [Tally]) -> Bool {
+  division.group_of == placements.map(placed => placed.group)
+    and division.groups.size == tallies.size
+    and every g, group in division.groups {
+      group.load == tallies[g].load and group.items == members(placements, g)
+    }
+}
+
+proof fn still_holds(before: Layout, after: Layout, items: [Item]) {
+  require holds(before, items), have_same_items(after, before)
+  claim holds(after, items)
+
+  permutation_map(without_groups(after.free), without_groups(before.free), pair => pair.0)
+  prove without_groups(after.free).map(pair => pair.0) == after.free.map(placed => placed.item)
+  prove without_groups(before.free).map(pair => pair.0) == before.free.map(placed => placed.item)
+  prove every pair in without_groups(before.free) {
+    0 <= pair.0 < items.size and pair.1 == items[pair.0].weight and items[pair.0].pin is none
+  }
+
+  prove every pair in without_groups(after.free) {
+    0 <= pair.0 < items.size and pair.1 == items[pair.0].weight and items[pair.0].pin is none
+  }
+
+  prove every at, placed in after.free {
+    without_groups(after.free)[at] == (placed.item, placed.weight)
+  }
+}
+
+proof fn placements_line_up(layout: Layout, placements: [Placed], items: [Item]) {
+  require holds(layout, items), is_permutation(placements, layout.pinned + layout.free)
+  require placements.sorted((a, b) => a.item < b.item)
+  claim lines_up(placements, items)
+
+  permutation_map(placements, layout.pinned + layout.free, placed => placed.item)
+  prove (layout.pinned + layout.free).map(placed => placed.item)
+    == layout.pinned.map(placed => placed.item) + layout.free.map(placed => placed.item)
+  permutation_sorted(
+    placements.map(placed => placed.item),
+    range_list(0, items.size),
+    (a, b) => a < b,
+  )
+  prove every placed in placements { is_item(placed, items) }
+}
+
+proof fn members_add_up(placements: [Placed], items: [Item], group: Int) {
+  require every placed in placements { is_item(placed, items) }
+  claim members(placements, group).sum(item => weight_of(items, item)) == load_in(placements, group)
+  claim members(placements, group).size == count_in(placements, group)
+}
+
+proof fn members_are_listed_once(placements: [Placed], group: Int, item: Int) {
+  require every at, placed in placements { placed.item == at }
+  claim members(placements, group).count_of(item)
+    == Int(0 <= item < placements.size and placements[item].group == group)
+
+  if placements.size > 0 {
+    members_are_listed_once(placements[..placements.size - 1], group, item)
+  }
+}
+
+proof fn describes_the_layout(
+  division: Division,
+  layout: Layout,
+  placements: [Placed],
+  items: [Item],
+) {
+  require holds(layout, items), is_permutation(placements, layout.pinned + layout.free)
+  require lines_up(placements, items), describes(division, placements, layout.tallies)
+  claim has_each_item_once(division, items)
+  claim keeps_pins(division, items)
+  claim has_true_loads(division, items)
+  claim every g, group in division.groups { group.items.size == layout.tallies[g].count }
+
+  prove every placed in placements {
+    0 <= placed.group < layout.tallies.size
+      and (items[placed.item].pin is none or items[placed.item].pin == placed.group)
+  }
+
+  prove every item, g in division.group_of { division.groups[g].items.count_of(item) == 1 } by {
+    members_are_listed_once(placements, g, item)
+  }
+
+  prove every g, group in division.groups {
+    every item in group.items { division.group_of.get(item) == g }
+  }
+
+  prove every g, group in division.groups {
+    group.load == group.items.sum(item => weight_of(items, item))
+      and group.items.size == layout.tallies[g].count
+  } by {
+    members_add_up(placements, items, g)
+    prove load_in(placements, g) == load_in(layout.pinned + layout.free, g)
+    prove count_in(placements, g) == count_in(layout.pinned + layout.free, g)
+  }
+}
+
+proof fn stays_settled(
+  division: Division,
+  layout: Layout,
+  placements: [Placed],
+  items: [Item],
+  equal_counts: Bool,
+) {
+  require holds(layout, items), is_permutation(placements, layout.pinned + layout.free)
+  require lines_up(placements, items), describes(division, placements, layout.tallies)
+  require has_each_item_once(division, items)
+  require every g, group in division.groups { group.items.size == layout.tallies[g].count }
+  require improve.no_move_helps(layout, equal_counts), improve.no_swap_helps(layout)
+  claim no_move_narrows(division, items, equal_counts)
+  claim no_swap_narrows(division, items)
+
+  prove every placed in placements {
+    if items[placed.item].pin is none { layout.free.has(placed) }
+  }
+
+  prove every g, group in division.groups {
+    every item in group.items { 0 <= item < items.size and placements[item].group == g }
+  }
+}
