@@ -102,9 +102,6 @@ fn checked_total(items: [Item], group_count: Int) -> Int fails Problem {
 
   var total = 0
   for at, item in items {
-    invariant total == items[..at].sum(item => item.weight)
-    invariant every done in items[..at] { is_valid_item(done, group_count) }
-
     if item.weight < 0 { fail :negative_weight(at) }
     if item.pin is some(group) and not (0 <= group < group_count) { fail :pin_out_of_range(at) }
     total = total.checked_add(item.weight) else fail :total_too_large
@@ -123,7 +120,6 @@ fn first_layout(items: [Item], group_count: Int, method: Method, equal_counts: B
 
   var layout = Layout.new(group_count), free = List<Int>()
   for at, item in items {
-    invariant layout.tallies.size == group_count and layout.free.size == 0
     invariant is_permutation(layout.pinned.map(placed => placed.item) + free, range_list(0, at))
     invariant every placed in layout.pinned {
       is_item(placed, items) and items[placed.item].pin == placed.group
@@ -148,9 +144,7 @@ fn first_layout(items: [Item], group_count: Int, method: Method, equal_counts: B
     :differencing => differencing.choose_groups(weights, layout.tallies, equal_counts)
   }
 
-  spec pinned = layout.pinned
   for at, item in free {
-    invariant layout.tallies.size == group_count and layout.pinned == pinned
     invariant layout.free.map(placed => placed.item) == free[..at]
     invariant every placed in layout.free {
       is_item(placed, items) and items[placed.item].pin is none

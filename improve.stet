@@ -49,8 +49,6 @@ pub fn settle(edit layout: Layout, equal_counts: Bool) {
 
   loop {
     decreases unevenness(layout)
-    invariant have_same_items(layout, old layout)
-    invariant not equal_counts or counts_are_within_one(layout.tallies)
 
     layout.sort_free()
     moved = sweep_moves(edit layout, equal_counts)
@@ -89,16 +87,14 @@ fn sweep_moves(edit layout: Layout, equal_counts: Bool) -> Bool {
   var best = queue.pop(is_better) else panic("there is at least one group")
   spec first = best.group
   prove 0 <= first < layout.tallies.size and best == receiver(layout, first, equal_counts)
+
+  // If no item would move to this group, then none would move to any other.
   prove every to in 0..layout.tallies.size {
     not is_better(receiver(layout, to, equal_counts), best)
   }
 
   // The largest rests are at the end of the list, and should get the lightest receivers.
   for at in reverse 0..layout.free.size {
-    invariant have_same_items(layout, old layout)
-    invariant not equal_counts or counts_are_within_one(layout.tallies)
-    invariant layout.free.size == old layout.free.size
-    invariant if moved { unevenness(layout) < unevenness(old layout) }
     invariant moved or (identical(layout, old layout) and best.group == first)
     invariant moved
       or every done in at..layout.free.size { not move_helps(layout, done, first, equal_counts) }
@@ -125,22 +121,9 @@ fn comb(edit layout: Layout) -> Bool {
 
   var stride = layout.free.size, swapped = false
   while stride > 1 {
-    invariant have_same_items(layout, old layout)
-    invariant if swapped { unevenness(layout) < unevenness(old layout) }
-    invariant if counts_are_within_one(old layout.tallies) { counts_are_within_one(layout.tallies) }
-    invariant swapped or identical(layout, old layout)
-    invariant swapped
-      or stride > 1
-      or every at in 1..layout.free.size { not swap_helps(layout, at - 1, at) }
-
     stride = stride * 2 / 3
     for at in stride..layout.free.size {
-      invariant have_same_items(layout, old layout)
       invariant if swapped { unevenness(layout) < unevenness(old layout) }
-      invariant if counts_are_within_one(old layout.tallies) {
-        counts_are_within_one(layout.tallies)
-      }
-
       invariant swapped or identical(layout, old layout)
       invariant swapped or every done in stride..at { not swap_helps(layout, done - stride, done) }
 
@@ -193,11 +176,6 @@ proof fn neighbors_settle_all(layout: Layout) {
   require layout.is_sorted()
   require every at in 1..layout.free.size { not swap_helps(layout, at - 1, at) }
   claim no_swap_helps(layout)
-
-  prove every at in 1..layout.free.size { layout.rest(at - 1) <= layout.rest(at) }
-  prove every j in 0..layout.free.size {
-    every i in 0..j { layout.rest(i) <= layout.rest(j) }
-  }
 }
 
 // Passing on some load, but less than the gap between the two groups, makes them more even.
@@ -211,9 +189,6 @@ proof fn transfer_evens_out(before: Layout, after: Layout, from: Int, to: Int) {
   require before.tallies[to].load < after.tallies[to].load < before.tallies[from].load
   claim unevenness(after) < unevenness(before)
 
-  halfway = before.tallies.with_item_at(from, after.tallies[from])
-  sum_with(before.tallies, from, after.tallies[from], tally => tally.load * tally.load)
-  sum_with(halfway, to, after.tallies[to], tally => tally.load * tally.load)
   squares_shrink(
     before.tallies[from].load,
     before.tallies[to].load,
@@ -226,5 +201,6 @@ proof fn squares_shrink(high: Int, low: Int, new_high: Int, new_low: Int) {
   require new_high + new_low == high + low, low < new_low < high
   claim new_high * new_high + new_low * new_low < high * high + low * low
 
+  // The two sides differ by twice this.
   prove (new_low - low) * (high - new_low) > 0
 }

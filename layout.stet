@@ -93,7 +93,6 @@ pub fn Layout.sort_free(edit self) {
   claim @is_sorted()
 
   @free.sort_by(placed => (-placed.weight, rest_of(placed, @tallies)))
-  proof permutation_map(@free, old @free, placed => (placed.item, placed.weight))
 }
 
 pub spec fn Layout.is_sorted(self) -> Bool {

@@ -42,16 +42,9 @@ proof fn still_holds(before: Layout, after: Layout, items: [Item]) {
   permutation_map(without_groups(after.free), without_groups(before.free), pair => pair.0)
   prove without_groups(after.free).map(pair => pair.0) == after.free.map(placed => placed.item)
   prove without_groups(before.free).map(pair => pair.0) == before.free.map(placed => placed.item)
-  prove every pair in without_groups(before.free) {
-    0 <= pair.0 < items.size and pair.1 == items[pair.0].weight and items[pair.0].pin is none
-  }
 
   prove every pair in without_groups(after.free) {
     0 <= pair.0 < items.size and pair.1 == items[pair.0].weight and items[pair.0].pin is none
-  }
-
-  prove every at, placed in after.free {
-    without_groups(after.free)[at] == (placed.item, placed.weight)
   }
 }
 
@@ -60,15 +53,11 @@ proof fn placements_line_up(layout: Layout, placements: [Placed], items: [Item])
   require placements.sorted((a, b) => a.item < b.item)
   claim lines_up(placements, items)
 
-  permutation_map(placements, layout.pinned + layout.free, placed => placed.item)
-  prove (layout.pinned + layout.free).map(placed => placed.item)
-    == layout.pinned.map(placed => placed.item) + layout.free.map(placed => placed.item)
   permutation_sorted(
     placements.map(placed => placed.item),
     range_list(0, items.size),
     (a, b) => a < b,
   )
-  prove every placed in placements { is_item(placed, items) }
 }
 
 proof fn members_add_up(placements: [Placed], items: [Item], group: Int) {
@@ -110,10 +99,6 @@ proof fn describes_the_layout(
   }
 
   prove every g, group in division.groups {
-    every item in group.items { division.group_of.get(item) == g }
-  }
-
-  prove every g, group in division.groups {
     group.load == group.items.sum(item => weight_of(items, item))
       and group.items.size == layout.tallies[g].count
   } by {
@@ -137,12 +122,4 @@ proof fn stays_settled(
   require improve.no_move_helps(layout, equal_counts), improve.no_swap_helps(layout)
   claim no_move_narrows(division, items, equal_counts)
   claim no_swap_narrows(division, items)
-
-  prove every placed in placements {
-    if items[placed.item].pin is none { layout.free.has(placed) }
-  }
-
-  prove every g, group in division.groups {
-    every item in group.items { 0 <= item < items.size and placements[item].group == g }
-  }
 }
