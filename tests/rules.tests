@@ -16,7 +16,7 @@ fn expect_true_figures(request: Request, division: Division) {
 
   expect division.gap == spread(loads)
 
-  share = loads.sorted()[loads.size - 1] - division.excess
+  share = i128(loads.sorted()[loads.size - 1] - division.excess)
   expect (share - 1) * loads.size < loads.sum() <= share * loads.size
 }
 
@@ -155,4 +155,24 @@ test "the rules hold for every request of four small items in up to three groups
     items = List.filled_by(4, digit => choices[code / n.pow(digit) % n])
     expect_rules_hold(Request { items, group_count, method, equal_counts })
   }
+}
+
+test "the rules hold when the weights add up to the largest Int" (
+  seed: u32,
+  group_count: GroupCount,
+) {
+  var rng = random.new(seed), left = Int.max_value(), items = List<Item>()
+  for _ in 0..rng.below(12) {
+    weight = rng.below(left / 2 + 1)
+    items.push(Item { weight, pin: if rng.below(8) == 0 { rng.below(group_count) } else { none } })
+    left -= weight
+  }
+
+  items.push(Item { weight: left })
+  expect_rules_hold(Request {
+    items,
+    group_count,
+    method: each(Method.all),
+    equal_counts: each(false, true),
+  })
 }
