@@ -79,6 +79,11 @@ pub fn divide(
     has_true_loads(result, items) and has_gap_for(result, items.sum(item => item.weight))
   }
 
+  // Differencing may use the greedy method too, to fill the places beside the pinned items.
+  claim if succeeds and method == :differencing { differencing.choose_groups called }
+  claim if succeeds and method == :greedy { greedy.choose_groups called }
+  claim if method == :greedy { differencing.choose_groups never called }
+
   if group_count < 1 { fail :no_groups }
   total = checked_total(items, group_count)
   var layout = first_layout(items, group_count, method, equal_counts)

@@ -11,6 +11,28 @@ test "a division lists each group's items and load, and each item's group" {
   }
 }
 
+// In these three, no move or swap improves either method's first placement, so the loads are the
+// ones that the method gives by hand.
+test "the method that's asked for is the one that runs, and the default is differencing" {
+  items = weighing([18, 5, 20, 3, 11, 18])
+  expect loads(divide(items, 2, :greedy)).sorted() == [36, 39]
+  expect loads(divide(items, 2, :differencing)).sorted() == [37, 38]
+  expect divide(items, 2) == divide(items, 2, :differencing, equal_counts: false)
+}
+
+test "the method that's asked for runs with equal counts too" {
+  items = weighing([20, 12, 3, 15, 8, 12, 14])
+  expect loads(divide(items, 2, :greedy, equal_counts: true)).sorted() == [41, 43]
+  expect loads(divide(items, 2, :differencing, equal_counts: true)) == [42, 42]
+  expect loads(divide(items, 2, equal_counts: true)) == [42, 42]
+}
+
+test "the method that's asked for runs with pins too" {
+  items = [Item { weight: 9, pin: 1 }] + weighing([1, 14, 10, 10])
+  expect loads(divide(items, 2, :greedy)) == [24, 20]
+  expect loads(divide(items, 2, :differencing)) == [21, 23]
+}
+
 test "the gap is to the lightest group, and the excess is over an even share" {
   division = divide(weighing([10, 2, 1]), 3)
   expect division.gap == 9 and division.excess == 5
