@@ -17,4 +17,4 @@
 - Of two groups with the same load, the one with fewer items is filled first, so items that all weigh nothing are spread out. An item that weighs nothing is never moved just to even the counts.
 - With equal counts and pins, differencing first fills every group to the count of the fullest, greedily and with the lightest items, and only differences the rest.
 - Asking for more groups than items isn't an error, and nor is an empty list. Some groups are then empty.
-- If a request has several problems, the one reported is a group count below one, or else the first that's met going through the items. Pins that prevent equal counts come last.
+- If a request has several problems, the one reported is a group count below one, or else the first that's met going through the items. An item's weight is checked first, then its pin, and then the total so far. Pins that prevent equal counts come last.

@@ -67,6 +67,8 @@ pub fn divide(
 ) -> Division fails Problem {
   claim if not is_well_formed(items, group_count) { fails }
   claim if is_well_formed(items, group_count) and not equal_counts { succeeds }
+  claim if fails problem { is_first_problem(problem, items, group_count) }
+
   claim if succeeds {
     result.groups.size == group_count and has_each_item_once(result, items)
   }
@@ -104,6 +106,7 @@ fn checked_total(items: [Item], group_count: Int) -> Int fails Problem {
   proved require group_count >= 1
   claim succeeds == is_well_formed(items, group_count)
   claim if succeeds { result == items.sum(item => item.weight) }
+  claim if fails problem { is_first_problem(problem, items, group_count) }
 
   var total = 0
   for at, item in items {

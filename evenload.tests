@@ -83,6 +83,31 @@ test "a request that makes no sense is refused" {
   expect divide(weighing([Int.max_value(), 1]), 2) fails :total_too_large
 }
 
+test "of several problems, a missing group is reported first" {
+  expect divide([Item { weight: -1, pin: 5 }], 0, equal_counts: true) fails :no_groups
+}
+
+test "an item's weight is checked before its pin, and its pin before the total" {
+  expect divide([Item { weight: -1, pin: 5 }], 2) fails :negative_weight(0)
+  expect divide(
+    [Item { weight: Int.max_value() }, Item { weight: 1, pin: 5 }],
+    2,
+  ) fails :pin_out_of_range(1)
+}
+
+test "an earlier item's problem is reported before a later one's" {
+  (negative, stray) = (Item { weight: -1 }, Item { weight: 1, pin: 5 })
+  expect divide([stray, each(negative, stray)], 2) fails :pin_out_of_range(0)
+  expect divide([negative, each(negative, stray)], 2) fails :negative_weight(0)
+  expect divide(weighing([Int.max_value(), 1]) + [each(negative, stray)], 2) fails :total_too_large
+}
+
+test "pins that prevent equal counts are reported last" {
+  crowded = List.filled(4, Item { weight: 1, pin: 0 })
+  expect divide(crowded + weighing([-1]), 2, equal_counts: true) fails :negative_weight(4)
+  expect divide(crowded + weighing([Int.max_value()]), 2, equal_counts: true) fails :total_too_large
+}
+
 test "a refusal says what's wrong" {
   expect "{Problem.no_groups}" == "there has to be at least one group"
   expect "{Problem.negative_weight(3)}" == "item 3 has a negative weight"

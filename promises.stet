@@ -13,6 +13,28 @@ pub spec fn is_valid_item(item: Item, group_count: Int) -> Bool {
   item.weight >= 0 and (item.pin is none or (item.pin is some(group) and 0 <= group < group_count))
 }
 
+// The request has this problem, and none that ranks before it. The group count comes first, and
+// then each item in turn: its weight, its pin, and the total so far.
+pub spec fn is_first_problem(problem: Problem, items: [Item], group_count: Int) -> Bool {
+  match problem {
+    :no_groups => group_count < 1
+    :negative_weight(at) => is_well_formed_before(at, items, group_count) and items[at].weight < 0
+    :pin_out_of_range(at) => is_well_formed_before(at, items, group_count)
+      and items[at].weight >= 0
+      and not is_valid_item(items[at], group_count)
+    :total_too_large => any at in 0..items.size {
+      is_well_formed_before(at, items, group_count)
+        and is_valid_item(items[at], group_count)
+        and items[..at + 1].sum(item => item.weight) > Int.max_value()
+    }
+    :pins_prevent_equal_counts => is_well_formed(items, group_count)
+  }
+}
+
+pub spec fn is_well_formed_before(at: Int, items: [Item], group_count: Int) -> Bool {
+  0 <= at < items.size and is_well_formed(items[..at], group_count)
+}
+
 // Each item is listed once by the group that `group_of` names, and no group lists anything else.
 pub spec fn has_each_item_once(division: Division, items: [Item]) -> Bool {
   division.group_of.size == items.size
