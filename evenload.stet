@@ -8,6 +8,7 @@ import ./differencing
 import ./greedy
 import ./improve
 import ./layout { Layout, Placed, Tally, count_in, have_same_items, load_in, without_groups }
+import ./proofs/sums
 import ./quota { Quota, counts_are_within_one, has_equal_counts }
 
 pub data Item {
@@ -73,12 +74,19 @@ pub fn divide(
     result.groups.size == group_count and has_each_item_once(result, items)
   }
 
+  claim if succeeds { lists_items_in_rising_order(result) }
   claim if succeeds { keeps_pins(result, items) }
   claim if succeeds and equal_counts { has_sizes_within_one(result) }
   claim if succeeds { no_move_narrows(result, items, equal_counts) }
   claim if succeeds { no_swap_narrows(result, items) }
   claim if succeeds {
     has_true_loads(result, items) and has_gap_for(result, items.sum(item => item.weight))
+  }
+
+  claim if succeeds {
+    every rival: List<Int> {
+      if is_assignment(rival, items, group_count) { gains_at_most_excess(rival, result, items) }
+    }
   }
 
   // Differencing may use the greedy method too, to fill the places beside the pinned items.
@@ -98,6 +106,7 @@ pub fn divide(
   division = describe(placements, layout.tallies, total)
   proof describes_the_layout(division, layout, placements, items)
   proof stays_settled(division, layout, placements, items, equal_counts)
+  proof no_rival_gains_more(division, items)
   division
 }
 

@@ -46,6 +46,12 @@ pub spec fn has_each_item_once(division: Division, items: [Item]) -> Bool {
     }
 }
 
+pub spec fn lists_items_in_rising_order(division: Division) -> Bool {
+  every group in division.groups {
+    every at in 1..group.items.size { group.items[at - 1] < group.items[at] }
+  }
+}
+
 pub spec fn keeps_pins(division: Division, items: [Item]) -> Bool {
   every at, item in items {
     if item.pin is some(group) { division.group_of.get(at) == group }
@@ -106,5 +112,22 @@ pub spec fn has_gap_for(division: Division, total: Int) -> Bool {
         and division.gap == heaviest.load - lightest.load
         and division.excess == heaviest.load - total.ceil_div(groups.size)
     }
+  }
+}
+
+// Any way at all to give each item a group, written as `Division.group_of` is.
+pub spec fn is_assignment(group_of: [Int], items: [Item], group_count: Int) -> Bool {
+  group_of.size == items.size and every g in group_of { 0 <= g < group_count }
+}
+
+pub spec fn load_under(group_of: [Int], items: [Item], g: Int) -> Int {
+  range_list(0, group_of.size)
+    .sum(at => if group_of.get(at) == g { weight_of(items, at) } else { 0 })
+}
+
+// The rival has a group that's lighter than the division's heaviest by `excess` at most.
+pub spec fn gains_at_most_excess(rival: [Int], division: Division, items: [Item]) -> Bool {
+  any g in 0..division.groups.size {
+    every group in division.groups { group.load - load_under(rival, items, g) <= division.excess }
   }
 }

@@ -76,6 +76,16 @@ proof fn members_are_listed_once(placements: [Placed], group: Int, item: Int) {
   }
 }
 
+proof fn members_rise(placements: [Placed], group: Int) {
+  require every at, placed in placements { placed.item == at }
+
+  spec listed = members(placements, group)
+  claim every item in listed { item < placements.size }
+  claim every at in 1..listed.size { listed[at - 1] < listed[at] }
+
+  if placements.size > 0 { members_rise(placements[..placements.size - 1], group) }
+}
+
 proof fn describes_the_layout(
   division: Division,
   layout: Layout,
@@ -85,6 +95,14 @@ proof fn describes_the_layout(
   require holds(layout, items), is_permutation(placements, layout.pinned + layout.free)
   require lines_up(placements, items), describes(division, placements, layout.tallies)
   claim has_each_item_once(division, items)
+  claim lists_items_in_rising_order(division) by {
+    prove every g, group in division.groups {
+      every at in 1..group.items.size { group.items[at - 1] < group.items[at] }
+    } by {
+      members_rise(placements, g)
+    }
+  }
+
   claim keeps_pins(division, items)
   claim has_true_loads(division, items)
   claim every g, group in division.groups { group.items.size == layout.tallies[g].count }
@@ -122,4 +140,43 @@ proof fn stays_settled(
   require improve.no_move_helps(layout, equal_counts), improve.no_swap_helps(layout)
   claim no_move_narrows(division, items, equal_counts)
   claim no_swap_narrows(division, items)
+}
+
+proof fn loads_add_up(rival: [Int], items: [Item], group_count: Int) {
+  require is_assignment(rival, items, group_count)
+  claim range_list(0, group_count).sum(g => load_under(rival, items, g))
+    == items.sum(item => item.weight)
+
+  sums.subtotals_add_up(
+    range_list(0, items.size),
+    group_count,
+    at => rival.get(at) else 0,
+    at => weight_of(items, at),
+    g => load_under(rival, items, g),
+  )
+}
+
+// The groups can't all be lighter than an even share.
+proof fn one_has_a_full_share(rival: [Int], items: [Item], group_count: Int) {
+  require group_count >= 1, is_assignment(rival, items, group_count)
+
+  spec share = items.sum(item => item.weight).ceil_div(group_count)
+  claim any g in 0..group_count { load_under(rival, items, g) >= share }
+
+  loads_add_up(rival, items, group_count)
+  if every g in 0..group_count { load_under(rival, items, g) < share } {
+    sum_le(range_list(0, group_count), g => load_under(rival, items, g), _ => share - 1)
+    sum_bounds(range_list(0, group_count), _ => share - 1, share - 1, share - 1)
+  }
+}
+
+proof fn no_rival_gains_more(division: Division, items: [Item]) {
+  require division.groups.size >= 1, has_gap_for(division, items.sum(item => item.weight))
+  claim every rival: List<Int> {
+    if is_assignment(rival, items, division.groups.size) {
+      gains_at_most_excess(rival, division, items)
+    }
+  } by {
+    one_has_a_full_share(rival, items, division.groups.size)
+  }
 }
