@@ -7,9 +7,11 @@ part promises, proofs/evenload
 import ./differencing
 import ./greedy
 import ./improve
-import ./layout { Layout, Placed, Tally, count_in, have_same_items, load_in, without_groups }
+import ./layout {
+  Layout, Placed, Tally, count_in, have_same_items, load_in, total_count, without_groups,
+}
 import ./proofs/sums
-import ./quota { Quota, counts_are_within_one, has_equal_counts }
+import ./quota { Quota, can_even_out, counts_are_within_one, has_equal_counts }
 
 pub data Item {
   weight: Int,       // Zero or more, in any unit.
@@ -132,6 +134,7 @@ fn first_layout(items: [Item], group_count: Int, method: Method, equal_counts: B
     fails Problem {
   proved require is_well_formed(items, group_count)
   claim equal_counts or succeeds
+  claim if fails problem { is_first_problem(problem, items, group_count) }
   claim if succeeds { result.tallies.size == group_count and holds(result, items) }
   claim if succeeds and equal_counts { counts_are_within_one(result.tallies) }
 
@@ -143,6 +146,8 @@ fn first_layout(items: [Item], group_count: Int, method: Method, equal_counts: B
     }
 
     invariant every other in free { 0 <= other < items.size and items[other].pin is none }
+    invariant every g, tally in layout.tallies { tally.count == pinned_to(g, items[..at]) }
+    invariant total_count(layout.tallies) + free.size == at
 
     match item.pin {
       some(group) => layout.pin(Placed { item: at, weight: item.weight, group })
@@ -151,6 +156,7 @@ fn first_layout(items: [Item], group_count: Int, method: Method, equal_counts: B
   }
 
   if equal_counts and Quota.for_adding(free.size, layout.tallies) is none {
+    proof no_quota_means_no_division(items, layout.tallies, free.size)
     fail :pins_prevent_equal_counts
   }
 

@@ -35,6 +35,10 @@ pub type Layout {
       and tally.count == count_in(@pinned, group) + count_in(@free, group)
   }
 
+  claim total_count(@tallies) == @pinned.size + @free.size
+
+pub spec fn total_count(tallies: [Tally]) -> Int { tallies.sum(tally => tally.count) }
+
 pub spec fn load_in(all: [Placed], group: Int) -> Int {
   all.sum(placed => if placed.group == group { placed.weight } else { 0 })
 }

@@ -27,7 +27,8 @@ pub spec fn is_first_problem(problem: Problem, items: [Item], group_count: Int) 
         and is_valid_item(items[at], group_count)
         and items[..at + 1].sum(item => item.weight) > Int.max_value()
     }
-    :pins_prevent_equal_counts => is_well_formed(items, group_count)
+    :pins_prevent_equal_counts =>
+      is_well_formed(items, group_count) and pins_rule_out_equal_counts(items, group_count)
   }
 }
 
@@ -118,6 +119,20 @@ pub spec fn has_gap_for(division: Division, total: Int) -> Bool {
 // Any way at all to give each item a group, written as `Division.group_of` is.
 pub spec fn is_assignment(group_of: [Int], items: [Item], group_count: Int) -> Bool {
   group_of.size == items.size and every g in group_of { 0 <= g < group_count }
+}
+
+// However the items were assigned, a pin would be broken or one group would have two more than
+// another.
+pub spec fn pins_rule_out_equal_counts(items: [Item], group_count: Int) -> Bool {
+  every rival: List<Int> { not meets_pins_and_counts(rival, items, group_count) }
+}
+
+pub spec fn meets_pins_and_counts(rival: [Int], items: [Item], group_count: Int) -> Bool {
+  is_assignment(rival, items, group_count)
+    and (every at, item in items { item.pin is none or item.pin == rival.get(at) })
+    and every a in 0..group_count {
+      every b in 0..group_count { rival.count_of(a) <= rival.count_of(b) + 1 }
+    }
 }
 
 pub spec fn load_under(group_of: [Int], items: [Item], g: Int) -> Int {

@@ -1,13 +1,25 @@
 // How many items each group may hold when head counts have to be equal.
 
-import ./layout { Tally }
+part proofs/quota
+
+import ./layout { Tally, total_count }
 
 // Every group gets `share` items, and `spare` more groups may still go one over that.
 pub type Quota { share: Int, spare: Int }
 
+// Whether no group is more than one over an even share, and no more are over it than have to be.
+pub spec fn can_even_out(added: Int, start: [Tally]) -> Bool {
+  total = total_count(start) + added
+  start.size >= 1
+    and (every tally in start { tally.count <= total / start.size + 1 })
+    and start.count(tally => tally.count > total / start.size) <= total % start.size
+}
+
 // Returns the quota for adding `added` items to groups that hold `start`, or none if they're too
 // uneven for their counts to end up within one of each other.
 pub fn Quota.for_adding(added: Int, start: [Tally]) -> Quota? {
+  claim (result is not none) == can_even_out(added, start)
+
   total = start.sum(tally => tally.count) + added
   share = total / start.size
   spare = total % start.size - start.count(tally => tally.count > share)

@@ -180,3 +180,43 @@ proof fn no_rival_gains_more(division: Division, items: [Item]) {
     one_has_a_full_share(rival, items, division.groups.size)
   }
 }
+
+spec fn pinned_to(g: Int, items: [Item]) -> Int {
+  items.count(item => item.pin is some(pin) and pin == g)
+}
+
+proof fn pinned_items_are_counted(rival: [Int], items: [Item], g: Int) {
+  require rival.size == items.size
+  require every at, item in items { item.pin is none or item.pin == rival.get(at) }
+  claim pinned_to(g, items) <= rival.count_of(g)
+
+  if items.size > 0 {
+    pinned_items_are_counted(rival[..items.size - 1], items[..items.size - 1], g)
+  }
+}
+
+proof fn a_division_needs_a_quota(rival: [Int], items: [Item], start: [Tally], added: Int) {
+  require start.size >= 1, total_count(start) + added == items.size
+  require every g, tally in start { tally.count == pinned_to(g, items) }
+  require meets_pins_and_counts(rival, items, start.size)
+  claim can_even_out(added, start)
+
+  counts = range_list(0, start.size).map(g => rival.count_of(g))
+  sums.subtotals_add_up(rival, start.size, g => g, _ => 1, g => rival.count_of(g))
+  prove every g, tally in start { tally.count <= counts[g] } by {
+    pinned_items_are_counted(rival, items, g)
+  }
+
+  quota.equal_counts_need_a_quota(added, start, counts)
+}
+
+proof fn no_quota_means_no_division(items: [Item], start: [Tally], added: Int) {
+  require start.size >= 1, total_count(start) + added == items.size
+  require every g, tally in start { tally.count == pinned_to(g, items) }
+  require not can_even_out(added, start)
+  claim pins_rule_out_equal_counts(items, start.size)
+
+  prove every rival: List<Int> { not meets_pins_and_counts(rival, items, start.size) } by {
+    a_division_needs_a_quota(rival, items, start, added)
+  }
+}

@@ -1,0 +1,51 @@
+// The arithmetic behind a quota.
+
+part of quota
+
+// If adding items can give these equal counts, then there's a quota.
+pub proof fn equal_counts_need_a_quota(added: Int, start: [Tally], counts: [Int]) {
+  require counts.size == start.size, start.size >= 1
+  require every g, tally in start { 0 <= tally.count <= counts[g] }
+  require counts.sum() == total_count(start) + added
+  require every a in counts {
+    every b in counts { a <= b + 1 }
+  }
+
+  claim can_even_out(added, start)
+
+  share = counts.sum() / counts.size
+  are_near_their_mean(counts)
+  leftovers_are_over(counts, share)
+  fewer_are_over(start, counts, share)
+}
+
+proof fn are_near_their_mean(counts: [Int]) {
+  require counts.size >= 1, every count in counts { count >= 0 }
+  require every a in counts {
+    every b in counts { a <= b + 1 }
+  }
+
+  spec share = counts.sum() / counts.size
+  claim every count in counts { count <= share + 1 } by {
+    sum_bounds(counts, other => other, count - 1, count + 1)
+  }
+
+  claim every at, count in counts { count >= share } by {
+    sum_bounds(counts.without(at), other => other, count - 1, count + 1)
+    sum_without(counts, at, other => other)
+  }
+}
+
+proof fn leftovers_are_over(counts: [Int], share: Int) {
+  require every count in counts { share <= count <= share + 1 }
+  claim counts.sum() == share * counts.size + counts.count(count => count > share)
+}
+
+proof fn fewer_are_over(start: [Tally], counts: [Int], share: Int) {
+  require counts.size == start.size, every g, tally in start { tally.count <= counts[g] }
+  claim start.count(tally => tally.count > share) <= counts.count(count => count > share)
+
+  if start.size > 0 {
+    fewer_are_over(start[..start.size - 1], counts[..start.size - 1], share)
+  }
+}
