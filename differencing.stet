@@ -4,8 +4,12 @@
 //
 // Items and groups are both numbered as nodes here: first the items, and then the groups.
 
+part proofs/differencing
+
+import ./choice { is_placeable }
 import ./greedy
-import ./layout { Tally }
+import ./layout { Tally, total_count }
+import ./quota
 
 // Some items that will end up together. Its leader is the highest-numbered node on it, which is a
 // group as soon as the side has met one.
@@ -22,6 +26,8 @@ type Waiting { partial: Partial, spread: Int, serial: Int }
 // Returns a group for each weight. The weights come heaviest first, and `start` is what each group
 // holds already. With `equal_counts`, there have to be enough weights to even out the counts.
 pub fn choose_groups(weights: [Int], start: [Tally], equal_counts: Bool) -> List<Int> {
+  proved require is_placeable(weights, start, equal_counts)
+
   if not equal_counts { return difference(weights, start, row_size: 1) }
 
   // Rows that have an item for every group keep the counts equal, if they were equal to begin with.
@@ -29,6 +35,7 @@ pub fn choose_groups(weights: [Int], start: [Tally], equal_counts: Bool) -> List
   fullest = start.map(tally => tally.count).max() else panic("there is at least one group")
   vacancies = start.sum(tally => fullest - tally.count)
   fillers = weights.last_items(vacancies)
+  proof fillers_even_out(weights, start, fullest)
   filler_groups = greedy.choose_groups(fillers, start, equal_counts: true)
   var filled = copy start
   for at, group in filler_groups { filled[group] = filled[group].with_item(fillers[at]) }

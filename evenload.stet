@@ -4,11 +4,13 @@ pub module
 
 part promises, proofs/evenload
 
+import ./choice { is_placeable }
 import ./differencing
 import ./greedy
 import ./improve
 import ./layout {
-  Layout, Placed, Tally, count_in, have_same_items, load_in, total_count, without_groups,
+  Layout, Placed, Tally, count_in, have_same_items, load_in, total_count, total_load,
+  without_groups,
 }
 import ./proofs/sums
 import ./quota { Quota, can_even_out, counts_are_within_one, has_equal_counts }
@@ -138,23 +140,8 @@ fn first_layout(items: [Item], group_count: Int, method: Method, equal_counts: B
   claim if succeeds { result.tallies.size == group_count and holds(result, items) }
   claim if succeeds and equal_counts { counts_are_within_one(result.tallies) }
 
-  var layout = Layout.new(group_count), free = List<Int>()
-  for at, item in items {
-    invariant is_permutation(layout.pinned.map(placed => placed.item) + free, range_list(0, at))
-    invariant every placed in layout.pinned {
-      is_item(placed, items) and items[placed.item].pin == placed.group
-    }
-
-    invariant every other in free { 0 <= other < items.size and items[other].pin is none }
-    invariant every g, tally in layout.tallies { tally.count == pinned_to(g, items[..at]) }
-    invariant total_count(layout.tallies) + free.size == at
-
-    match item.pin {
-      some(group) => layout.pin(Placed { item: at, weight: item.weight, group })
-      none => free.push(at)
-    }
-  }
-
+  var layout = Layout.new(group_count)
+  var free = place_pinned(edit layout, items)
   if equal_counts and Quota.for_adding(free.size, layout.tallies) is none {
     proof no_quota_means_no_division(items, layout.tallies, free.size)
     fail :pins_prevent_equal_counts
@@ -167,20 +154,51 @@ fn first_layout(items: [Item], group_count: Int, method: Method, equal_counts: B
     :differencing => differencing.choose_groups(weights, layout.tallies, equal_counts)
   }
 
-  for at, item in free {
-    invariant layout.free.map(placed => placed.item) == free[..at]
-    invariant every placed in layout.free {
-      is_item(placed, items) and items[placed.item].pin is none
-    }
-
-    layout.place(Placed { item, weight: weights[at], group: groups[at] })
-  }
-
+  place_free(edit layout, free, weights, groups)
+  prove layout.free.map(placed => placed.item) == free
   if equal_counts and not has_equal_counts(layout.tallies) {
     panic("a method keeps the counts equal when it's asked to")
   }
 
   layout
+}
+
+// Returns the positions of the items that aren't pinned.
+fn place_pinned(edit layout: Layout, items: [Item]) -> List<Int> {
+  proved require layout.pinned.is_empty() and layout.free.is_empty()
+  proved require is_well_formed(items, layout.tallies.size)
+  claim layout.tallies.size == old layout.tallies.size
+    and holds_pinned(layout, result, items, items.size)
+
+  var free = List<Int>()
+  for at, item in items {
+    invariant layout.tallies.size == old layout.tallies.size
+      and holds_pinned(layout, free, items, at)
+
+    match item.pin {
+      some(group) => layout.pin(Placed { item: at, weight: item.weight, group })
+      none => free.push(at)
+    }
+  }
+
+  free
+}
+
+fn place_free(edit layout: Layout, free: [Int], weights: [Int], groups: [Int]) {
+  proved require layout.free.is_empty() and free.size == weights.size
+  proved require is_placeable(weights, layout.tallies, false)
+  claim layout.pinned == old layout.pinned and layout.tallies.size == old layout.tallies.size
+  claim layout.free.size == free.size
+  claim every at, placed in layout.free { placed.item == free[at] and placed.weight == weights[at] }
+
+  for at, item in free {
+    invariant layout.free.size == at
+    invariant every done, placed in layout.free {
+      placed.item == free[done] and placed.weight == weights[done]
+    }
+
+    layout.place(Placed { item, weight: weights[at], group: groups[at] })
+  }
 }
 
 // `placements` has an entry for each item, in the caller's order.

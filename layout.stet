@@ -35,7 +35,10 @@ pub type Layout {
       and tally.count == count_in(@pinned, group) + count_in(@free, group)
   }
 
+  claim every tally in @tallies { tally.load >= 0 and tally.count >= 0 }
   claim total_count(@tallies) == @pinned.size + @free.size
+
+pub spec fn total_load(tallies: [Tally]) -> Int { tallies.sum(tally => tally.load) }
 
 pub spec fn total_count(tallies: [Tally]) -> Int { tallies.sum(tally => tally.count) }
 

@@ -5,7 +5,8 @@ part proofs/quota
 import ./layout { Tally, total_count }
 
 // Every group gets `share` items, and `spare` more groups may still go one over that.
-pub type Quota { share: Int, spare: Int }
+pub type Quota { pub readonly share: Int, pub readonly spare: Int }
+  claim @spare >= 0
 
 // Whether no group is more than one over an even share, and no more are over it than have to be.
 pub spec fn can_even_out(added: Int, start: [Tally]) -> Bool {
@@ -15,16 +16,39 @@ pub spec fn can_even_out(added: Int, start: [Tally]) -> Bool {
     and start.count(tally => tally.count > total / start.size) <= total % start.size
 }
 
+pub spec fn Quota.has_room(self, count: Int) -> Bool {
+  count < @share or (count == @share and @spare > 0)
+}
+
+// Whether groups with these counts have exactly `left` places under the quota.
+pub spec fn Quota.has_places(self, left: Int, counts: [Int]) -> Bool {
+  (every count in counts { count <= @share + 1 })
+    and 0 <= @spare <= counts.count(count => count <= @share)
+    and counts.sum(count => max(@share - count, 0)) + @spare == left
+}
+
 // Returns the quota for adding `added` items to groups that hold `start`, or none if they're too
 // uneven for their counts to end up within one of each other.
 pub fn Quota.for_adding(added: Int, start: [Tally]) -> Quota? {
+  proved require start.size >= 1 and every tally in start { tally.count >= 0 }
+  proved require added >= 0 and total_count(start) + added <= Size.max_items()
   claim (result is not none) == can_even_out(added, start)
+  claim if result is some(quota) { quota.has_places(added, start.map(tally => tally.count)) }
+  claim never panics
 
   total = start.sum(tally => tally.count) + added
   share = total / start.size
   spare = total % start.size - start.count(tally => tally.count > share)
   if spare < 0 or start.any(tally => tally.count - 1 > share) { return none }
+  proof places_below_share(start, share)
   Quota { share, spare }
+}
+
+// Whether this is what's left of `before` once it has admitted an item to a group of `count`.
+pub spec fn Quota.follows(self, before: Quota, count: Int) -> Bool {
+  before.has_room(count)
+    and @share == before.share
+    and @spare == before.spare - Int(count == before.share)
 }
 
 // Gives one more place to a group of `count` items, or returns false if that group is full. A group
@@ -34,6 +58,12 @@ pub fn Quota.admit(edit self, count: Int) -> Bool {
   if count > @share or @spare == 0 { return false }
   @spare -= 1
   true
+}
+
+pub spec fn are_within_one(counts: [Int]) -> Bool {
+  every a in counts {
+    every b in counts { a <= b + 1 }
+  }
 }
 
 pub spec fn counts_are_within_one(tallies: [Tally]) -> Bool {

@@ -18,6 +18,21 @@ spec fn holds(layout: Layout, items: [Item]) -> Bool {
     and every placed in layout.free { is_item(placed, items) and items[placed.item].pin is none }
 }
 
+// Of the first `done` items, the layout has those that are pinned, and `free` lists the others.
+spec fn holds_pinned(layout: Layout, free: [Int], items: [Item], done: Int) -> Bool {
+  0 <= done <= items.size
+    and layout.free.is_empty()
+    and is_permutation(layout.pinned.map(placed => placed.item) + free, range_list(0, done))
+    and (every placed in layout.pinned {
+      is_item(placed, items) and items[placed.item].pin == placed.group
+    })
+    and (every item in free { 0 <= item < items.size and items[item].pin is none })
+    and (every g, tally in layout.tallies { tally.count == pinned_to(g, items[..done]) })
+    and total_count(layout.tallies) + free.size == done
+    and total_load(layout.tallies) + free.sum(item => weight_of(items, item))
+      == items[..done].sum(item => item.weight)
+}
+
 spec fn lines_up(placements: [Placed], items: [Item]) -> Bool {
   placements.size == items.size
     and every at, placed in placements { placed.item == at and placed.weight == items[at].weight }
