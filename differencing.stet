@@ -1,18 +1,16 @@
 // The Karmarkar-Karp method. It starts from many partial groupings, each with a side for every
 // group, and keeps merging the two most uneven so that the heavy sides of one meet the light sides
 // of the other.
-//
-// Items and groups are both numbered as nodes here: first the items, and then the groups.
 
 part proofs/differencing
 
 import ./choice { is_placeable }
+import ./forest { Forest }
 import ./greedy
 import ./layout { Tally, total_count }
 import ./quota
 
-// Some items that will end up together. Its leader is the highest-numbered node on it, which is a
-// group as soon as the side has met one.
+// Some items that will end up together. Its leader is a node of the Forest.
 data Side { tally: Tally, leader: Int }
 
 Side is Ordered
@@ -54,37 +52,31 @@ fn difference(weights: [Int], start: [Tally], row_size: Int) -> List<Int> {
   }
 
   partials.push(Partial.of(start, weights.size))
-  joined_to = merge_all(partials, weights.size, start.size)
-
-  // A node is only ever joined to a higher one, whose group is then already known.
-  var group_of = List.filled(weights.size, 0)
-  for item, node in reverse joined_to {
-    group_of[item] = if node >= weights.size { node - weights.size } else { group_of[node] }
-  }
-
-  group_of
+  var forest = Forest.new(weights.size)
+  merge_all(partials, start.size, edit forest)
+  forest.groups()
 }
 
-// Merges the partial groupings into one, and returns the node that each item was joined to.
-fn merge_all(take partials: List<Partial>, item_count: Int, group_count: Int) -> List<Int> {
-  var queue = Heap<Waiting>(), serial = 0, joined_to = List.filled(item_count, -1)
+// Merges the partial groupings into one.
+fn merge_all(take partials: List<Partial>, group_count: Int, edit forest: Forest) {
+  var queue = Heap<Waiting>(), serial = 0
   for partial in take partials {
     queue.push(Waiting { spread: partial.spread(group_count), partial, serial }, is_merged_sooner)
     serial += 1
   }
 
-  while queue.pop(is_merged_sooner) is some(first) and queue.pop(is_merged_sooner) is some(second) {
-    partial = merge(first.partial, second.partial, group_count, edit joined_to)
+  while queue.size > 1 {
+    first = queue.pop(is_merged_sooner) else panic("two are left")
+    second = queue.pop(is_merged_sooner) else panic("two were left")
+    partial = merge(first.partial, second.partial, group_count, edit forest)
     queue.push(Waiting { spread: partial.spread(group_count), partial, serial }, is_merged_sooner)
     serial += 1
   }
-
-  joined_to
 }
 
 // Each one's heaviest sides meet the other's empty ones, and stay as they are. The sides that are
 // left over are each one's lightest, and meet in opposite orders.
-fn merge(take a: Partial, take b: Partial, group_count: Int, edit joined_to: [Int]) -> Partial {
+fn merge(take a: Partial, take b: Partial, group_count: Int, edit forest: Forest) -> Partial {
   // Moving the smaller into the larger means that few sides are moved often.
   if a.sides.size < b.sides.size { swap(edit a, edit b) }
 
@@ -94,8 +86,7 @@ fn merge(take a: Partial, take b: Partial, group_count: Int, edit joined_to: [In
   for side in b.sides.unordered() { a.add(side) }
   for at, side in from_a {
     other = from_b[overlap - 1 - at]
-    leader = max(side.leader, other.leader)
-    joined_to[min(side.leader, other.leader)] = leader
+    leader = forest.join(side.leader, other.leader)
     a.add(Side { tally: side.tally.plus(other.tally), leader })
   }
 
