@@ -72,3 +72,11 @@ pub proof fn takes_one_place(before: Quota, after: Quota, left: Int, counts: [In
   require 0 <= g < counts.size, before.has_places(left, counts), after.follows(before, counts[g])
   claim after.has_places(left - 1, counts.with_item_at(g, counts[g] + 1))
 }
+
+pub proof fn a_whole_mean_is_met(counts: [Int], mean: Int) {
+  require are_within_one(counts), counts.sum() == mean * counts.size
+  claim every at, count in counts { count == mean } by {
+    sum_bounds(counts.without(at), other => other, count - 1, count + 1)
+    sum_without(counts, at, other => other)
+  }
+}
