@@ -4,7 +4,7 @@ pub module
 
 part promises, proofs/evenload
 
-import ./choice { is_placeable }
+import ./choice { counts_after, is_placeable, places_each }
 import ./differencing
 import ./greedy
 import ./improve
@@ -13,7 +13,7 @@ import ./layout {
   without_groups,
 }
 import ./proofs/sums
-import ./quota { Quota, can_even_out, counts_are_within_one, has_equal_counts }
+import ./quota { Quota, can_even_out, counts_are_within_one }
 
 pub data Item {
   weight: Int,       // Zero or more, in any unit.
@@ -156,10 +156,6 @@ fn first_layout(items: [Item], group_count: Int, method: Method, equal_counts: B
 
   place_free(edit layout, free, weights, groups)
   prove layout.free.map(placed => placed.item) == free
-  if equal_counts and not has_equal_counts(layout.tallies) {
-    panic("a method keeps the counts equal when it's asked to")
-  }
-
   layout
 }
 
@@ -187,12 +183,18 @@ fn place_pinned(edit layout: Layout, items: [Item]) -> List<Int> {
 fn place_free(edit layout: Layout, free: [Int], weights: [Int], groups: [Int]) {
   proved require layout.free.is_empty() and free.size == weights.size
   proved require is_placeable(weights, layout.tallies, false)
+  proved require places_each(groups, weights, layout.tallies)
   claim layout.pinned == old layout.pinned and layout.tallies.size == old layout.tallies.size
   claim layout.free.size == free.size
+  claim layout.tallies.map(tally => tally.count) == counts_after(groups, old layout.tallies)
   claim every at, placed in layout.free { placed.item == free[at] and placed.weight == weights[at] }
 
   for at, item in free {
     invariant layout.free.size == at
+    invariant every g, tally in layout.tallies {
+      tally.count == (old layout.tallies)[g].count + groups[..at].count_of(g)
+    }
+
     invariant every done, placed in layout.free {
       placed.item == free[done] and placed.weight == weights[done]
     }

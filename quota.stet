@@ -71,10 +71,3 @@ pub spec fn counts_are_within_one(tallies: [Tally]) -> Bool {
     every b in tallies { a.count <= b.count + 1 }
   }
 }
-
-pub fn has_equal_counts(tallies: [Tally]) -> Bool {
-  claim result == counts_are_within_one(tallies)
-
-  fewest = tallies.min_by(tally => tally.count) else return true
-  tallies.all(tally => tally.count - 1 <= fewest.count)
-}

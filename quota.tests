@@ -12,5 +12,3 @@ test "there's no quota if too few items are left to fill the smaller groups" {
   expect Quota.for_adding(1, holding([2, 2, 0])) is not none
   expect Quota.for_adding(0, holding([2, 2, 0])) is none
 }
-
-expect has_equal_counts(holding([2, 1, 2])) and not has_equal_counts(holding([2, 3, 1]))
