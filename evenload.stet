@@ -70,6 +70,9 @@ pub fn divide(
   method: Method = :differencing,
   equal_counts: Bool = false,
 ) -> Division fails Problem {
+  claim never panics
+  claim terminates
+
   claim if not is_well_formed(items, group_count) { fails }
   claim if is_well_formed(items, group_count) and not equal_counts { succeeds }
   claim if fails problem { is_first_problem(problem, items, group_count) }
@@ -191,6 +194,7 @@ fn place_free(edit layout: Layout, free: [Int], weights: [Int], groups: [Int]) {
 
   for at, item in free {
     invariant layout.free.size == at
+    invariant total_load(layout.tallies) == total_load(old layout.tallies) + weights[..at].sum()
     invariant every g, tally in layout.tallies {
       tally.count == (old layout.tallies)[g].count + groups[..at].count_of(g)
     }
@@ -205,8 +209,11 @@ fn place_free(edit layout: Layout, free: [Int], weights: [Int], groups: [Int]) {
 
 // `placements` has an entry for each item, in the caller's order.
 fn describe(placements: [Placed], tallies: [Tally], total: Int) -> Division {
+  proved require tallies.size >= 1 and total >= 0 and every tally in tallies { tally.load >= 0 }
+  proved require every placed in placements { 0 <= placed.group < tallies.size }
   claim describes(result, placements, tallies)
   claim has_gap_for(result, total)
+  claim never panics
 
   var groups = tallies.map(tally => Group { items: [], load: tally.load })
   for at, placed in placements {

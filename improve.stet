@@ -45,6 +45,7 @@ pub fn settle(edit layout: Layout, equal_counts: Bool) {
   claim have_same_items(layout, old layout)
   claim not equal_counts or counts_are_within_one(layout.tallies)
   claim no_move_helps(layout, equal_counts) and no_swap_helps(layout)
+  claim never panics
   claim terminates
 
   loop {
@@ -81,6 +82,7 @@ fn sweep_moves(edit layout: Layout, equal_counts: Bool) -> Bool {
   claim not equal_counts or counts_are_within_one(layout.tallies)
   claim result or (identical(layout, old layout) and no_move_helps(layout, equal_counts))
   claim if result { unevenness(layout) < unevenness(old layout) }
+  claim never panics
 
   receivers = List.filled_by(layout.tallies.size, group => receiver(layout, group, equal_counts))
   var queue = Heap.of(receivers, is_better), moved = false
@@ -95,6 +97,8 @@ fn sweep_moves(edit layout: Layout, equal_counts: Bool) -> Bool {
 
   // The largest rests are at the end of the list, and should get the lightest receivers.
   for at in reverse 0..layout.free.size {
+    invariant 0 <= best.group < layout.tallies.size
+    invariant every waiting in queue.items() { 0 <= waiting.group < layout.tallies.size }
     invariant moved or (identical(layout, old layout) and best.group == first)
     invariant moved
       or every done in at..layout.free.size { not move_helps(layout, done, first, equal_counts) }
@@ -118,6 +122,7 @@ fn comb(edit layout: Layout) -> Bool {
   claim result or identical(layout, old layout)
   claim if result { unevenness(layout) < unevenness(old layout) }
   claim result or every at in 1..layout.free.size { not swap_helps(layout, at - 1, at) }
+  claim never panics
 
   var stride = layout.free.size, swapped = false
   while stride > 1 {
@@ -136,12 +141,14 @@ fn comb(edit layout: Layout) -> Bool {
 
 // Moves a free item if that's permitted, and brings the two groups closer together.
 fn try_move(edit layout: Layout, at: Int, to: Int, equal_counts: Bool) -> Bool {
+  proved require 0 <= at < layout.free.size and 0 <= to < layout.tallies.size
   proved require not equal_counts or counts_are_within_one(layout.tallies)
   claim have_same_items(layout, old layout)
   claim not equal_counts or counts_are_within_one(layout.tallies)
   claim result or identical(layout, old layout)
   claim if result { unevenness(layout) < unevenness(old layout) }
-  claim if 0 <= to < layout.tallies.size { result == move_helps(old layout, at, to, equal_counts) }
+  claim result == move_helps(old layout, at, to, equal_counts)
+  claim never panics
 
   placed = layout.free[at]
   if placed.weight == 0 or layout.rest(at) <= layout.tallies[to].load { return false }
@@ -155,11 +162,13 @@ fn try_move(edit layout: Layout, at: Int, to: Int, equal_counts: Bool) -> Bool {
 
 // Swaps two free items if the first is the heavier, and that brings their groups closer together.
 fn try_swap(edit layout: Layout, heavy: Int, light: Int) -> Bool {
+  proved require 0 <= heavy < layout.free.size and 0 <= light < layout.free.size
   claim have_same_items(layout, old layout)
   claim if counts_are_within_one(old layout.tallies) { counts_are_within_one(layout.tallies) }
   claim result or identical(layout, old layout)
   claim if result { unevenness(layout) < unevenness(old layout) }
   claim result == swap_helps(old layout, heavy, light)
+  claim never panics
 
   if layout.free[heavy].weight <= layout.free[light].weight { return false }
   if layout.rest(heavy) <= layout.rest(light) { return false }

@@ -38,6 +38,10 @@ pub type Layout {
   claim every tally in @tallies { tally.load >= 0 and tally.count >= 0 }
   claim total_count(@tallies) == @pinned.size + @free.size
 
+  // There is a group, and any group's tally could hold all of the items without overflowing.
+  claim @tallies.size >= 1
+  claim total_load(@tallies) <= Int.max_value() and total_count(@tallies) <= Size.max_items()
+
 pub spec fn total_load(tallies: [Tally]) -> Int { tallies.sum(tally => tally.load) }
 
 pub spec fn total_count(tallies: [Tally]) -> Int { tallies.sum(tally => tally.count) }
@@ -62,18 +66,28 @@ pub spec fn without_groups(all: [Placed]) -> [(Int, Int)] {
 }
 
 pub fn Layout.new(group_count: Int) -> Layout {
+  proved require group_count >= 1
+
   Layout { pinned: [], free: [], tallies: List.filled(group_count, Tally {}) }
 }
 
+pub spec fn Layout.can_take(self, placed: Placed) -> Bool {
+  0 <= placed.group < @tallies.size
+    and 0 <= placed.weight <= Int.max_value() - total_load(@tallies)
+    and total_count(@tallies) < Size.max_items()
+}
+
 pub fn Layout.pin(edit self, placed: Placed) {
-  proved require placed.weight >= 0
+  proved require @can_take(placed)
+  claim never panics
 
   @tallies[placed.group] = @tallies[placed.group].with_item(placed.weight)
   @pinned.push(placed)
 }
 
 pub fn Layout.place(edit self, placed: Placed) {
-  proved require placed.weight >= 0
+  proved require @can_take(placed)
+  claim never panics
 
   @tallies[placed.group] = @tallies[placed.group].with_item(placed.weight)
   @free.push(placed)
@@ -81,7 +95,9 @@ pub fn Layout.place(edit self, placed: Placed) {
 
 // Puts the free item at position `at` in another group.
 pub fn Layout.move(edit self, at: Int, to: Int) {
+  proved require 0 <= at < @free.size and 0 <= to < @tallies.size
   claim without_groups(@free) == without_groups(old @free)
+  claim never panics
 
   placed = @free[at]
   @tallies[placed.group] = @tallies[placed.group].without_item(placed.weight)
@@ -98,6 +114,7 @@ fn rest_of(placed: Placed, tallies: [Tally]) -> Int { tallies[placed.group].load
 pub fn Layout.sort_free(edit self) {
   claim have_same_items(self, old self) and @tallies == old @tallies
   claim @is_sorted()
+  claim never panics
 
   @free.sort_by(placed => (-placed.weight, rest_of(placed, @tallies)))
 }
