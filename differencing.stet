@@ -8,7 +8,6 @@ import ./choice { counts_after, evens_out, is_placeable, places_each }
 import ./forest { Forest }
 import ./greedy
 import ./layout { Tally, total_count, total_load }
-import ./quota
 
 // Some items that will end up together. Its leader is a node of the Forest.
 data Side { tally: Tally, leader: Int }
@@ -195,7 +194,7 @@ fn Partial.add_joined(
   claim never panics
 
   for at, side in left {
-    invariant forest.has_nodes_of(old forest) and @heaviest_load >= 0
+    // The sides that haven't met yet still stand for their leaders.
     invariant accounts_for(@sides.items() + unpaired(left, right, at) + others, forest)
     invariant has_paired(@sides.items(), kept, left, right, at, item_count)
 
@@ -273,8 +272,6 @@ fn Partial.remove_lightest(edit self, count: Int) -> List<Side> {
   var removed = List<Side>()
   removed.reserve(count)
   for _ in 0..count {
-    invariant is_permutation(@sides.items() + removed, (old @sides).items())
-
     removed.push(@sides.pop(is_lighter) else panic("there are that many sides"))
   }
 

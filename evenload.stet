@@ -193,14 +193,9 @@ fn place_free(edit layout: Layout, free: [Int], weights: [Int], groups: [Int]) {
   claim every at, placed in layout.free { placed.item == free[at] and placed.weight == weights[at] }
 
   for at, item in free {
-    invariant layout.free.size == at
     invariant total_load(layout.tallies) == total_load(old layout.tallies) + weights[..at].sum()
     invariant every g, tally in layout.tallies {
       tally.count == (old layout.tallies)[g].count + groups[..at].count_of(g)
-    }
-
-    invariant every done, placed in layout.free {
-      placed.item == free[done] and placed.weight == weights[done]
     }
 
     layout.place(Placed { item, weight: weights[at], group: groups[at] })

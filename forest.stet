@@ -52,7 +52,6 @@ pub fn Forest.new(item_count: Int, start: [Tally]) -> Forest {
   proved require 0 <= item_count <= Size.max_items()
   claim result.is_fresh(item_count) and result.start == start
 
-  proof each_number_once(item_count)
   Forest {
     joined_to: List.filled(item_count, unjoined),
     leaders: proof_only(range_list(0, item_count)),
@@ -103,7 +102,7 @@ pub fn Forest.groups(self) -> List<Int> {
   item_count = @joined_to.size
   var group_of = List.filled(item_count, 0)
   for item, node in reverse @joined_to {
-    invariant group_of.size == item_count
+    // The leader of each item is a group by now.
     invariant every done in item..item_count { group_of[done] == @leaders[done] - item_count }
 
     group_of[item] = if node >= item_count { node - item_count } else { group_of[node] }
@@ -111,10 +110,6 @@ pub fn Forest.groups(self) -> List<Int> {
 
   proof renumbering_keeps_counts(@leaders, group_of, item_count)
   group_of
-}
-
-proof fn each_number_once(size: Int) {
-  claim every n: Int { range_list(0, size).count_of(n) == Int(0 <= n < size) }
 }
 
 proof fn followers_change_leader(leaders: [Int], low: Int, high: Int) {

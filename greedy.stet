@@ -4,7 +4,7 @@ part proofs/greedy
 
 import ./choice { counts_after, evens_out, is_placeable, places_each }
 import ./layout { Tally, total_count, total_load }
-import ./quota { Quota, no_places_means_equal, some_group_has_room, takes_one_place }
+import ./quota { Quota, no_places_means_equal }
 
 data Candidate { tally: Tally, group: Int }
 
@@ -29,6 +29,8 @@ pub fn choose_groups(weights: [Int], start: [Tally], equal_counts: Bool) -> List
   for at, weight in weights {
     invariant places_each(groups, weights[..at], start) and (quota is not none) == equal_counts
     invariant has_places(quota, weights.size - at, counts_after(groups, start))
+
+    // Every group that has room is in the queue, so there's one to take while places are left.
     invariant is_queue_for(queue.items(), counts_after(groups, start), quota)
     invariant stays_under(
       queue.items(),

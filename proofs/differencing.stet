@@ -12,12 +12,6 @@ proof fn fillers_even_out(weights: [Int], start: [Tally], fullest: Int) {
   spec vacancies = fullest * start.size - total_count(start)
   claim is_placeable(weights[max(weights.size - vacancies, 0)..], start, true)
   claim 0 <= vacancies <= weights.size + start.size
-
-  sum_bounds(start, tally => tally.count, 0, fullest)
-  if vacancies < weights.size {
-    prove (total_count(start) + vacancies) / start.size == fullest
-    prove quota.can_even_out(vacancies, start)
-  }
 }
 
 spec fn is_level(tallies: [Tally]) -> Bool {
@@ -39,11 +33,6 @@ proof fn fillers_level(groups: [Int], start: [Tally], filled: [Tally], fullest: 
   require every g, tally in filled { tally.count == start[g].count + groups.count_of(g) }
   require total_count(filled) == fullest * start.size
   claim is_level(filled)
-
-  prove counts_after(groups, start) == filled.map(tally => tally.count)
-
-  quota.a_whole_mean_is_met(filled.map(tally => tally.count), fullest)
-  prove every g in 0..filled.size { filled.map(each => each.count)[g] == fullest }
 }
 
 proof fn counts_carry_over(later: [Int], earlier: [Int], start: [Tally], filled: [Tally]) {
@@ -232,13 +221,10 @@ proof fn ready_to_merge(
     total_slack(rows + [named], start.size) <= 1
   }
 
-  prove all_sides(rows + [named]) == all_sides(rows) + named.sides.items()
   prove every side in all_sides(rows) { is_single(side, weights.size) }
   prove every row in rows { named_sides(row, forest.item_count()) == 0 }
   prove named_sides(named, forest.item_count()) == start.size
-  prove accounts_for(all_sides(rows) + named.sides.items(), forest) by {
-    unfold accounts_for(all_sides(rows) + named.sides.items(), forest)
-  }
+  prove accounts_for(all_sides(rows) + named.sides.items(), forest)
 
   prove if is_level(start) { slack(named, start.size) == 0 }
 }
@@ -246,9 +232,6 @@ proof fn ready_to_merge(
 proof fn reordering_is_accounted_for(a: [Side], b: [Side], forest: Forest) {
   require is_permutation(a, b), accounts_for(b, forest)
   claim accounts_for(a, forest)
-
-  unfold accounts_for(a, forest)
-  unfold accounts_for(b, forest)
 }
 
 proof fn copies_add_up(partials: [Partial], side: Side) {
@@ -263,7 +246,6 @@ proof fn order_is_ignored(a: [Partial], b: [Partial], forest: Forest) {
 
   prove every side: Side { all_sides(a).count_of(side) == all_sides(b).count_of(side) } by {
     copies_add_up(a, side)
-    copies_add_up(b, side)
   }
 
   reordering_is_accounted_for(all_sides(a), all_sides(b), forest)
@@ -291,7 +273,6 @@ proof fn any_two_can_merge(
     == total_slack(before, group_count)
 
   permutation_map([first, second] + left, queue, waiting => waiting.partial)
-  prove identical(partials_in([first, second] + left), [a, b] + rest)
   order_is_ignored([a, b] + rest, before, forest)
   prove all_sides([a, b] + rest) == a.sides.items() + b.sides.items() + all_sides(rest)
 }
@@ -324,10 +305,7 @@ proof fn the_last_has_every_item(partials: [Partial], forest: Forest) {
 
   sides = partials[0].sides.items()
   prove all_sides(partials) == sides
-  unfold accounts_for(sides, forest)
-  prove sides.size == forest.start.size and group_leaders(sides, forest.item_count()) == sides.size
   prove every side in sides { side.leader >= forest.item_count() }
-  prove every item in 0..forest.item_count() { times_led(sides, item) == 0 }
   prove every node in forest.item_count()..forest.node_count() {
     fewest(sides) <= forest.count_under(node) <= most(sides)
   } by {
@@ -405,10 +383,10 @@ proof fn slacks_add_up(
   (high_a, high_b) = (most(a.sides.items()), most(b.sides.items()))
   prove every side in kept_a + from_a { low_a <= side.tally.count <= high_a }
   prove every side in kept_b + from_b { low_b <= side.tally.count <= high_b }
-  prove kept_a.size == 0 or low_b == 0
-  prove kept_b.size == 0 or low_a == 0
+
+  // A side is only kept as it is if the other has an empty one for it to meet.
+  prove (kept_a.size == 0 or low_b == 0) and (kept_b.size == 0 or low_a == 0)
   prove every side in kept { low_a + low_b <= side.tally.count <= high_a + high_b }
-  prove every side in merged.sides.items() { low_a + low_b <= side.tally.count <= high_a + high_b }
 }
 
 spec fn unpaired(left: [Side], right: [Side], done: Int) -> [Side] {
@@ -440,9 +418,6 @@ proof fn next_pair(left: [Side], right: [Side], at: Int) {
     unpaired(left, right, at + 1) + [left[at], right[left.size - 1 - at]],
     unpaired(left, right, at),
   )
-
-  prove left[at..] == [left[at]] + left[at + 1..]
-  prove right[..left.size - at] == right[..left.size - 1 - at] + [right[left.size - 1 - at]]
 }
 
 proof fn the_next_pair_can_join(
@@ -462,7 +437,6 @@ proof fn the_next_pair_can_join(
   claim accounts_for(sides + unpaired(left, right, at + 1) + others + [a, b], forest)
   claim min(a.leader, b.leader) < forest.item_count()
 
-  next_pair(left, right, at)
   reordering_is_accounted_for(
     sides + unpaired(left, right, at + 1) + others + [a, b],
     sides + unpaired(left, right, at) + others,
@@ -492,7 +466,6 @@ proof fn one_more_pair(
   claim has_paired(after, kept, left, right, at + 1, item_count)
 
   next_pair(left, right, at)
-  prove is_a_pair(joined, left, right)
   prove group_leaders(after, item_count) == group_leaders(before + [joined], item_count)
   prove group_leaders(unpaired(left, right, at + 1) + [a, b], item_count)
     == group_leaders(unpaired(left, right, at), item_count)

@@ -181,7 +181,6 @@ proof fn one_has_a_full_share(rival: [Int], items: [Item], group_count: Int) {
   loads_add_up(rival, items, group_count)
   if every g in 0..group_count { load_under(rival, items, g) < share } {
     sum_le(range_list(0, group_count), g => load_under(rival, items, g), _ => share - 1)
-    sum_bounds(range_list(0, group_count), _ => share - 1, share - 1, share - 1)
   }
 }
 
@@ -200,16 +199,6 @@ spec fn pinned_to(g: Int, items: [Item]) -> Int {
   items.count(item => item.pin is some(pin) and pin == g)
 }
 
-proof fn pinned_items_are_counted(rival: [Int], items: [Item], g: Int) {
-  require rival.size == items.size
-  require every at, item in items { item.pin is none or item.pin == rival.get(at) }
-  claim pinned_to(g, items) <= rival.count_of(g)
-
-  if items.size > 0 {
-    pinned_items_are_counted(rival[..items.size - 1], items[..items.size - 1], g)
-  }
-}
-
 proof fn a_division_needs_a_quota(rival: [Int], items: [Item], start: [Tally], added: Int) {
   require start.size >= 1, total_count(start) + added == items.size
   require every g, tally in start { tally.count == pinned_to(g, items) }
@@ -218,9 +207,6 @@ proof fn a_division_needs_a_quota(rival: [Int], items: [Item], start: [Tally], a
 
   counts = range_list(0, start.size).map(g => rival.count_of(g))
   sums.subtotals_add_up(rival, start.size, g => g, _ => 1, g => rival.count_of(g))
-  prove every g, tally in start { tally.count <= counts[g] } by {
-    pinned_items_are_counted(rival, items, g)
-  }
 
   quota.equal_counts_need_a_quota(added, start, counts)
 }

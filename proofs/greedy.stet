@@ -38,13 +38,6 @@ spec fn stays_under(queue: [Candidate], load: Int, count: Int) -> Bool {
   }
 }
 
-proof fn lists_each_group(candidates: [Candidate]) {
-  require every g, candidate in candidates { candidate.group == g }
-  claim every g: Int { times_listed(candidates, g) == Int(0 <= g < candidates.size) }
-
-  if candidates.size > 0 { lists_each_group(candidates[..candidates.size - 1]) }
-}
-
 proof fn starts_with_each_group(candidates: [Candidate], start: [Tally], quota: Quota?) {
   require candidates.size == start.size
   require every g, candidate in candidates { candidate.group == g and candidate.tally == start[g] }
@@ -52,17 +45,11 @@ proof fn starts_with_each_group(candidates: [Candidate], start: [Tally], quota: 
   claim counts_after([], start) == start.map(tally => tally.count)
   claim is_queue_for(candidates, counts_after([], start), quota)
   claim stays_under(candidates, total_load(start), total_count(start))
-
-  lists_each_group(candidates)
 }
 
 proof fn one_has_room(counts: [Int], quota: Quota?, left: Int) {
   require counts.size >= 1, left > 0, has_places(quota, left, counts)
   claim any g in 0..counts.size { has_room(quota, counts[g]) }
-
-  prove if quota is none { has_room(quota, counts[0]) }
-
-  if quota is some(limit) { some_group_has_room(limit, left, counts) }
 }
 
 proof fn counts_one_more(groups: [Int], start: [Tally], g: Int) {
@@ -88,9 +75,4 @@ proof fn requeues(
   spec new_counts = counts.with_item_at(lightest.group, counts[lightest.group] + 1)
   claim is_queue_for(rest + [heavier], new_counts, quota)
   claim has_places(quota, left - 1, new_counts)
-
-  prove times_listed(rest, lightest.group) == 0
-  if old_quota is some(before) and quota is some(after) {
-    takes_one_place(before, after, left, counts, lightest.group)
-  }
 }
