@@ -2,7 +2,7 @@
 // group, and keeps merging the two most uneven so that the heavy sides of one meet the light sides
 // of the other.
 
-part proofs/differencing
+part proofs/differencing, proofs/merge, proofs/rows
 
 import ./choice { counts_after, evens_out, is_placeable, places_each }
 import ./forest { Forest }
@@ -78,6 +78,7 @@ fn difference(weights: [Int], start: [Tally], row_size: Int) -> List<Int> {
   forest.groups()
 }
 
+// Makes a partial grouping of each run of `row_size` weights. Only the last can be short.
 fn rows_of(weights: [Int], row_size: Int) -> List<Partial> {
   proved require 1 <= row_size <= Size.max_items() and every weight in weights { weight >= 0 }
   claim are_rows(result, weights, row_size)
@@ -215,6 +216,7 @@ fn Partial.add_joined(
   }
 }
 
+// Puts two sides together. `rest` is every other side that there is.
 fn Side.join(self, other: Side, edit forest: Forest, rest: ProofOnly<List<Side>>) -> Side {
   proved require accounts_for(rest + [self, other], forest)
   proved require min(@leader, other.leader) < forest.item_count()

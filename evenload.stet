@@ -162,7 +162,7 @@ fn first_layout(items: [Item], group_count: Int, method: Method, equal_counts: B
   layout
 }
 
-// Returns the positions of the items that aren't pinned.
+// Puts each pinned item in its group, and returns the positions of the others.
 fn place_pinned(edit layout: Layout, items: [Item]) -> List<Int> {
   proved require layout.pinned.is_empty() and layout.free.is_empty()
   proved require is_well_formed(items, layout.tallies.size)
@@ -183,6 +183,7 @@ fn place_pinned(edit layout: Layout, items: [Item]) -> List<Int> {
   free
 }
 
+// Puts each free item in the group that the method chose for it.
 fn place_free(edit layout: Layout, free: [Int], weights: [Int], groups: [Int]) {
   proved require layout.free.is_empty() and free.size == weights.size
   proved require is_placeable(weights, layout.tallies, false)
