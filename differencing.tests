@@ -60,3 +60,33 @@ test "it gives the same loads as the plain method" (seed: u32) {
   partials.push(start.map(tally => tally.load).sorted())
   expect loads(weights, start, equal_counts) == plain_differencing(partials)
 }
+
+test "with uneven pins, it fills up greedily with the lightest items, and differences the rest" (
+  seed: u32,
+) {
+  var rng = random.new(seed)
+  range = each(5, 100_000)
+  start =
+    List.filled_by(1 + rng.below(6), _ => Tally { load: rng.below(range), count: rng.below(4) })
+  fullest = start.map(tally => tally.count).max() else panic("there is a group")
+  rest_count = rng.below(20)
+  weights = List
+    .filled_by(rest_count + start.sum(tally => fullest - tally.count), _ => rng.below(range))
+    .sorted()
+    .reversed()
+
+  var filled = copy start
+  for weight in weights[rest_count..] {
+    at = filled.find_min_by(tally => (tally.count == fullest, tally.load, tally.count))
+      else panic("there is a group")
+    filled[at] = Tally { load: filled[at].load + weight, count: filled[at].count + 1 }
+  }
+
+  var partials = List<List<Int>>()
+  for row in weights[..rest_count].chunks(start.size) {
+    partials.push(List.filled_by(start.size, at => row.get(at) else 0).sorted())
+  }
+
+  partials.push(filled.map(tally => tally.load).sorted())
+  expect loads(weights, start, true) == plain_differencing(partials)
+}
