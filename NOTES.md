@@ -12,6 +12,7 @@
 4. No permitted single move or swap would bring the heaviest and lightest groups closer together.
 5. The loads and the gap that I'm told are the true ones.
 6. My request is refused only if it makes no sense or can't be met, and I'm told why.
+7. No request makes the package panic, overflow or run forever, though a huge one can run out of memory.
 
 ## Other rules that a user would notice
 - Of two groups with the same load, the one with fewer items is filled first, so items that all weigh nothing are spread out. An item that weighs nothing is never moved just to even the counts.

@@ -56,17 +56,28 @@ It fails with a `Problem`, which prints as a sentence: `:no_groups`, `:negative_
 Hundreds of items take under a millisecond. A million take under a second in 8 groups, and up to 7 seconds in 300,000, on the inputs in test/large.stet. The number of rounds of swaps has no useful proved limit. Memory grows with the items plus the groups, empty ones included, so set your own limit on a group count that comes from outside.
 
 ## What's proved
-These hold for every division that `divide` returns, by either method. The exact words are its claims, and promises.stet.
-- There are as many groups as you asked for, and each item is in exactly one.
+The exact words are the claims on `divide`, and promises.stet. They cover both methods, and none rests on a check at run time.
+
+**Every call** comes to an end, and none panics or overflows, even if the weights add up to the largest Int.
+
+**A request is refused** exactly when it has no groups, a negative weight, a pin out of range or too large a total, or asks for equal counts when no way of dividing the items has them and keeps the pins. The `Problem` is one that the request really has, and the first in the order that NOTES.md gives.
+
+**In every division that's returned:**
+- There are as many groups as you asked for, and each item is in exactly one. Each group lists its items in rising order.
 - Every pinned item is in its group.
+- With equal counts, the groups' sizes differ by at most one.
 - No move of a free item, and no swap of two, would bring any two groups closer together, so none would for the heaviest and the lightest. With equal counts, only moves to a group with fewer items are permitted.
 - Each load is the sum of its items' weights. `gap` is the heaviest load minus the lightest, and `excess` is the heaviest minus an even share.
+- No other division could lighten the heaviest group by more than `excess`, even one that ignored pins and counts.
 
-It's also proved that the moves and swaps come to an end, that a request with no groups, a negative weight, a pin out of range or too large a total is refused, and that no other is refused unless it asks for equal counts.
-
-**Checked on every call:** with equal counts, the sizes differ by at most one. The first placement is checked, and would panic if it were wrong. The moves and swaps are proved to keep it so.
+**Where the proofs stop:**
+- They don't limit time or memory. A huge group count is a valid request, and running out of memory stops your program.
+- They take Stet's standard library at its word. That includes one claim that it doesn't prove itself: a sort only asks for the keys of the items in its list.
+- It's proved that the method you asked for is called, and that `:greedy` never calls differencing. Which groups a method chooses isn't proved, beyond the rules above.
 
 **Only tested:**
-- That equal counts are refused exactly when the pins rule them out, and which `Problem` a refusal names.
-- That the two methods follow their descriptions. Differencing is compared with a plain version, and greedy with examples.
-- That a call doesn't panic, and that the first placement comes to an end. tests/rules.tests checks whole divisions by trying every move and swap, with totals up to the largest Int.
+- That the two methods follow their descriptions. Each is compared with a plain version, with and without pins and equal counts.
+- That `divide` hands the method its items heaviest first and starts from its answer, and that the defaults are differencing and any counts. evenload.tests has worked examples that tell these apart.
+- The sentence that a `Problem` prints as.
+
+Beside the proofs, tests/rules.tests checks whole divisions by trying every move and swap, and test/large.stet checks the rules on 100,000 items.
