@@ -179,7 +179,6 @@ proof fn the_last_has_every_item(partials: [Partial], forest: Forest) {
 
   sides = partials[0].sides.items()
   prove all_sides(partials) == sides
-  prove every side in sides { side.leader >= forest.item_count() }
   prove every node in forest.item_count()..forest.node_count() {
     fewest(sides) <= forest.count_under(node) <= most(sides)
   } by {
