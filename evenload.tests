@@ -48,6 +48,11 @@ test "items that weigh nothing are spread out" {
   expect division.groups.all(group => group.items.size == 2)
 }
 
+test "items that weigh nothing are spread out around the pinned ones" {
+  items = List.filled(2, Item { weight: 0, pin: 0 }) + weighing([0, 0])
+  expect divide(items, 2, each(Method.all)).group_of == [0, 0, 1, 1]
+}
+
 test "pinned items stay put, and the others make up for them" {
   items = [Item { weight: 5, pin: 1 }, Item { weight: 4, pin: 1 }] + weighing([6, 3])
   expect divide(items, 2, each(Method.all)).group_of == [1, 1, 0, 0]
