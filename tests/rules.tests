@@ -176,3 +176,26 @@ test "the rules hold when the weights add up to the largest Int" (
     equal_counts: each(false, true),
   })
 }
+
+// A weightless item changes no load, so none of the rules above says where it should go.
+test "when the free items weigh nothing, none would be in a lighter or smaller group if it moved" (
+  seed: u32,
+  group_count: GroupCount,
+) {
+  var rng = random.new(seed)
+  range = each(1, 3)
+  items = List.filled_by(rng.below(25), _ => if rng.below(3) == 0 {
+    Item { weight: rng.below(range), pin: rng.below(group_count) }
+  } else {
+    Item { weight: 0 }
+  })
+
+  division = divide(items, group_count, each(Method.all))
+  for at, item in items {
+    if item.pin is not none { continue }
+    own = division.groups[division.group_of[at]]
+    expect division.groups.all(
+      other => (own.load, own.items.size - 1) <= (other.load, other.items.size)
+    )
+  }
+}
