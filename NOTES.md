@@ -15,7 +15,7 @@
 7. No request makes the package panic, overflow or run forever, though a huge one can run out of memory.
 
 ## Other rules that a user would notice
-- Of two groups with the same load, the one with fewer items is filled first, so items that all weigh nothing are spread out. An item that weighs nothing is never moved just to even the counts.
+- Without equal counts, either method places the items that weigh nothing last, each in the lightest group, or in the one with the fewest items if several tie. So items that all weigh nothing are spread out, around any pinned ones. Such an item is never moved afterward just to even the counts.
 - With equal counts and pins, differencing first fills every group to the count of the fullest, greedily and with the lightest items, and only differences the rest.
 - Asking for more groups than items isn't an error, and nor is an empty list. Some groups are then empty.
 - If a request has several problems, the one reported is a group count below one, or else the first that's met going through the items. An item's weight is checked first, then its pin, and then the total so far. Pins that prevent equal counts come last.
