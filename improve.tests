@@ -34,3 +34,20 @@ test "an exchange that only trades the two loads isn't made" {
 test "groups between the heaviest and the lightest are evened out too" {
   expect settled_loads([[99], [30, 30], [20, 20], [45]], false).sorted() == [45, 50, 50, 99]
 }
+
+// The answer would be as good without the long strides, so only a count of rounds shows their loss.
+test "items that are far from where they belong get there in a few rounds" {
+  // Each group starts with a free item as heavy as its pinned one, so the order has to be reversed.
+  var layout = Layout.new(1000)
+  for group in 0..1000 {
+    layout.pin(Placed { item: 2 * group, weight: group, group })
+    layout.place(Placed { item: 2 * group + 1, weight: group, group })
+  }
+
+  for _ in 0..5 {
+    layout.sort_free()
+    _ = comb(edit layout)
+  }
+
+  expect layout.tallies.all(tally => tally.load == 999)
+}
