@@ -2,7 +2,7 @@
 
 ## Open questions about the spec
 - **What is the "gap from a perfect division"?** It could be the heaviest group against the lightest, or against an even share of the total. The result has both: `gap` is the first, and `excess` is the second.
-- **Which groups are "the heaviest and lightest" when loads tie?** The package takes the strongest reading: no permitted move or swap brings *any* two groups closer together.
+- **Should every pair of groups be evened out, or only the heaviest and the lightest?** The spec asks only for those two, and doesn't say which they are when loads tie. The package promises more: no permitted move or swap brings *any* two groups closer together. That costs little with a few groups, but with thousands the time can grow with the square of the items. The largest request in slow/many_rounds.stet takes 75 s. A trial that stopped once no heaviest group could be brought closer to a lightest one took under 0.1 s, for the same gap. It would leave the groups in between less even, and withdraw a promise that README.md makes, so it's the owner's choice.
 - **Can weights be fractions?** They are whole numbers, so that loads are exact. A caller picks a small enough unit, such as milliseconds.
 
 ## Rules that must always hold

@@ -53,7 +53,11 @@ Either method is followed by moves and swaps, until none brings any two groups c
 It fails with a `Problem`, which prints as a sentence: `:no_groups`, `:negative_weight(item)`, `:pin_out_of_range(item)`, `:total_too_large` (for an Int), or `:pins_prevent_equal_counts`.
 
 ## Speed
-Hundreds of items take under a millisecond. A million take under a second in 8 groups, and up to 7 seconds in 300,000, on the inputs in test/large.stet. The number of rounds of swaps has no useful proved limit. Memory grows with the items plus the groups, empty ones included, so set your own limit on a group count that comes from outside.
+Hundreds of items take under a millisecond. A million take under a second in 8 groups, and up to about 8 seconds in 300,000, on the inputs in test/large.stet.
+
+**With thousands of groups and only a few items in each, the time can grow with the square of the items.** Evenly spaced weights are among the slow inputs. In slow/many_rounds.stet, with two items to a group, 12,500 items take under a second and 100,000 take over a minute. The number of rounds of swaps has no useful proved limit, so limit the size of a request that comes from outside.
+
+Memory grows with the items plus the groups, empty ones included. Ten million groups take about 400 MB, so set your own limit on the group count too.
 
 ## What's proved
 The exact words are the claims on `divide`, and promises.stet. They cover both methods, and none rests on a check at run time.
