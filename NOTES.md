@@ -4,6 +4,8 @@
 - **What is the "gap from a perfect division"?** It could be the heaviest group against the lightest, or against an even share of the total. The result has both: `gap` is the first, and `excess` is the second.
 - **Should every pair of groups be evened out, or only the heaviest and the lightest?** The spec asks only for those two, and doesn't say which they are when loads tie. The package promises more: no permitted move or swap brings *any* two groups closer together. That costs little with a few groups, but with thousands the time can grow with the square of the items. The largest request in slow/many_rounds.stet takes 75 s. A trial that stopped once no heaviest group could be brought closer to a lightest one took under 0.1 s, for the same gap. It would leave the groups in between less even, and withdraw a promise that README.md makes, so it's the owner's choice.
 - **Can weights be fractions?** They are whole numbers, so that loads are exact. A caller picks a small enough unit, such as milliseconds.
+- **Should there be a limit on the group count?** There is none, since the spec gives none and the result lists every group. So a count such as a trillion runs out of memory and stops the caller's program. The alternative is a limit that the caller can change, and a `Problem` for going over it.
+- **Should items that weigh nothing be shared among groups whose loads differ?** Without equal counts they all go to the lightest group, so weights of 5, 4 and 3 with thirty zeros give three groups of 1, 1 and 31 items. That hurts a caller who gives 0 for a weight that it doesn't know. The alternative is to put each in the group with the fewest items.
 
 ## Rules that must always hold
 1. Each of my items is in exactly one group, and I get as many groups as I asked for.

@@ -70,7 +70,7 @@ The exact words are the claims on `divide`, and promises.stet. They cover both m
 - There are as many groups as you asked for, and each item is in exactly one. Each group lists its items in rising order.
 - Every pinned item is in its group.
 - With equal counts, the groups' sizes differ by at most one.
-- No move of a free item, and no swap of two, would bring any two groups closer together, so none would for the heaviest and the lightest. With equal counts, only moves to a group with fewer items are permitted.
+- No move of a free item, and no swap of two, would bring the two groups that it's between closer together. That holds for every pair of groups, including the heaviest and the lightest. With equal counts, only moves to a group with fewer items are permitted.
 - Each load is the sum of its items' weights. `gap` is the heaviest load minus the lightest, and `excess` is the heaviest minus an even share.
 - No other division could lighten the heaviest group by more than `excess`, even one that ignored pins and counts.
 
@@ -78,10 +78,12 @@ The exact words are the claims on `divide`, and promises.stet. They cover both m
 - They don't limit time or memory. A huge group count is a valid request, and running out of memory stops your program.
 - They take Stet's standard library at its word. That includes one claim that it doesn't prove itself: a sort only asks for the keys of the items in its list.
 - It's proved that the method you asked for is called, and that `:greedy` never calls differencing. Which groups a method chooses isn't proved, beyond the rules above.
+- They allow any division that no single move or swap improves, even if another has a much smaller gap.
 
 **Only tested:**
 - That the two methods follow their descriptions. Each is compared with a plain version, with and without pins and equal counts.
 - That `divide` hands the method its items heaviest first and starts from its answer, and that the defaults are differencing and any counts. evenload.tests has worked examples that tell these apart.
+- That items which weigh nothing are spread out as NOTES.md says.
 - The sentence that a `Problem` prints as.
 
 Beside the proofs, tests/rules.tests checks whole divisions by trying every move and swap, and test/large.stet checks the rules on 100,000 items.
