@@ -45,6 +45,7 @@ pub data Division {
 // Why a request was refused. A case that holds a number names an item by its position.
 pub type Problem =
   | no_groups
+  | too_many_groups
   | negative_weight(Int)
   | pin_out_of_range(Int)
   | total_too_large
@@ -54,6 +55,7 @@ Problem is Shown {
   fn text(self) -> Text {
     match self {
       :no_groups => "there has to be at least one group"
+      :too_many_groups => "there are over a million groups, and more groups than items"
       :negative_weight(item) => "item {item} has a negative weight"
       :pin_out_of_range(item) => "item {item} is pinned to a group that doesn't exist"
       :total_too_large => "the weights add up to more than an Int can hold"

@@ -88,6 +88,29 @@ test "a request that makes no sense is refused" {
   expect divide(weighing([Int.max_value(), 1]), 2) fails :total_too_large
 }
 
+test "over a million groups are refused if they outnumber the items" {
+  group_count = each(1_000_001, 1_000_000_000_000, Int.max_value())
+  (method, equal_counts) = (each(Method.all), each(false, true))
+  expect divide(weighing([1, 2]), group_count, method, equal_counts) fails :too_many_groups
+}
+
+test "a million groups are allowed, however few the items" {
+  division = divide(weighing([1, 2]), 1_000_000, each(Method.all))
+  expect (division.gap, division.excess) == (2, 1)
+}
+
+test "over a million groups are allowed if there's an item for each" {
+  set_time_limit(120s)
+  (items, method) = (List.filled(1_000_001, Item { weight: 1 }), each(Method.all))
+  expect divide(items, 1_000_001, method).gap == 0
+  expect divide(items, 1_000_002, method) fails :too_many_groups
+}
+
+test "too many groups are reported before any problem with an item" {
+  items = each(weighing([-1]), [Item { weight: 1, pin: -1 }], weighing([Int.max_value(), 1]))
+  expect divide(items, 1_000_001, each(Method.all), each(false, true)) fails :too_many_groups
+}
+
 test "of several problems, a missing group is reported first" {
   expect divide([Item { weight: -1, pin: 5 }], 0, equal_counts: true) fails :no_groups
 }
@@ -110,11 +133,14 @@ test "an earlier item's problem is reported before a later one's" {
 test "pins that prevent equal counts are reported last" {
   crowded = List.filled(4, Item { weight: 1, pin: 0 })
   expect divide(crowded + weighing([-1]), 2, equal_counts: true) fails :negative_weight(4)
+  expect divide(crowded, 1_000_001, equal_counts: true) fails :too_many_groups
   expect divide(crowded + weighing([Int.max_value()]), 2, equal_counts: true) fails :total_too_large
 }
 
 test "a refusal says what's wrong" {
   expect "{Problem.no_groups}" == "there has to be at least one group"
+  expect "{Problem.too_many_groups}"
+    == "there are over a million groups, and more groups than items"
   expect "{Problem.negative_weight(3)}" == "item 3 has a negative weight"
   expect "{Problem.pin_out_of_range(3)}" == "item 3 is pinned to a group that doesn't exist"
   expect "{Problem.total_too_large}" == "the weights add up to more than an Int can hold"

@@ -9,6 +9,10 @@ pub spec fn is_well_formed(items: [Item], group_count: Int) -> Bool {
     and items.sum(item => item.weight) <= Int.max_value()
 }
 
+pub spec fn has_too_many_groups(items: [Item], group_count: Int) -> Bool {
+  group_count > 1_000_000 and group_count > items.size
+}
+
 pub spec fn is_valid_item(item: Item, group_count: Int) -> Bool {
   item.weight >= 0 and (item.pin is none or (item.pin is some(group) and 0 <= group < group_count))
 }
@@ -18,6 +22,7 @@ pub spec fn is_valid_item(item: Item, group_count: Int) -> Bool {
 pub spec fn is_first_problem(problem: Problem, items: [Item], group_count: Int) -> Bool {
   match problem {
     :no_groups => group_count < 1
+    :too_many_groups => has_too_many_groups(items, group_count)
     :negative_weight(at) => is_well_formed_before(at, items, group_count) and items[at].weight < 0
     :pin_out_of_range(at) => is_well_formed_before(at, items, group_count)
       and items[at].weight >= 0
