@@ -121,7 +121,7 @@ pub fn divide(
 
 // Checks each item, and returns the total weight. Since that fits in an Int, so does every load.
 fn checked_total(items: [Item], group_count: Int) -> Int fails Problem {
-  proved require group_count >= 1
+  proved require group_count >= 1 and not has_too_many_groups(items, group_count)
   claim succeeds == is_well_formed(items, group_count)
   claim if succeeds { result == items.sum(item => item.weight) }
   claim if fails problem { is_first_problem(problem, items, group_count) }

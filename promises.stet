@@ -4,6 +4,11 @@
 part of evenload
 
 pub spec fn is_well_formed(items: [Item], group_count: Int) -> Bool {
+  not has_too_many_groups(items, group_count) and can_be_divided(items, group_count)
+}
+
+// Unlike the limit on the groups, this still holds when some of the items are left out.
+pub spec fn can_be_divided(items: [Item], group_count: Int) -> Bool {
   group_count >= 1
     and (every item in items { is_valid_item(item, group_count) })
     and items.sum(item => item.weight) <= Int.max_value()
@@ -38,7 +43,9 @@ pub spec fn is_first_problem(problem: Problem, items: [Item], group_count: Int) 
 }
 
 pub spec fn is_well_formed_before(at: Int, items: [Item], group_count: Int) -> Bool {
-  0 <= at < items.size and is_well_formed(items[..at], group_count)
+  0 <= at < items.size
+    and not has_too_many_groups(items, group_count)
+    and can_be_divided(items[..at], group_count)
 }
 
 // Each item is listed once by the group that `group_of` names, and no group lists anything else.
