@@ -50,21 +50,23 @@ Either method is followed by moves and swaps, until none brings any two groups c
 | `gap` | The heaviest load minus the lightest. A perfect division has 0, or 1 if the total doesn't divide evenly. |
 | `excess` | The heaviest load minus an even share, rounded up. No division could lighten the heaviest group by more. |
 
-It fails with a `Problem`, which prints as a sentence: `:no_groups`, `:negative_weight(item)`, `:pin_out_of_range(item)`, `:total_too_large` (for an Int), or `:pins_prevent_equal_counts`.
+It fails with a `Problem`, which prints as a sentence: `:no_groups`, `:too_many_groups`, `:negative_weight(item)`, `:pin_out_of_range(item)`, `:total_too_large` (for an Int), or `:pins_prevent_equal_counts`.
+
+There are too many groups when their count is both over 1,000,000 and over the number of items. That limit is fixed.
 
 ## Speed
 Hundreds of items take under a millisecond. A million take under a second in 8 groups, and up to about 8 seconds in 300,000, on the inputs in test/large.stet.
 
 **With thousands of groups and only a few items in each, the time can grow with the square of the items.** Evenly spaced weights are among the slow inputs. In slow/many_rounds.stet, with two items to a group, 12,500 items take under a second and 100,000 take over a minute. The number of rounds of swaps has no useful proved limit, so limit the size of a request that comes from outside.
 
-Memory grows with the items plus the groups, empty ones included. Ten million groups take about 400 MB, so set your own limit on the group count too.
+Memory grows with the items plus the groups, empty ones included.
 
 ## What's proved
 The exact words are the claims on `divide`, and promises.stet. They cover both methods, and none rests on a check at run time.
 
 **Every call** comes to an end, and none panics or overflows, even if the weights add up to the largest Int.
 
-**A request is refused** exactly when it has no groups, a negative weight, a pin out of range or too large a total, or asks for equal counts when no way of dividing the items has them and keeps the pins. The `Problem` is one that the request really has, and the first in the order that NOTES.md gives.
+**A request is refused** exactly when it has no groups, too many groups, a negative weight, a pin out of range or too large a total, or asks for equal counts when no way of dividing the items has them and keeps the pins. The `Problem` is one that the request really has, and the first in the order that NOTES.md gives.
 
 **In every division that's returned:**
 - There are as many groups as you asked for, and each item is in exactly one. Each group lists its items in rising order.
@@ -75,7 +77,7 @@ The exact words are the claims on `divide`, and promises.stet. They cover both m
 - No other division could lighten the heaviest group by more than `excess`, even one that ignored pins and counts.
 
 **Where the proofs stop:**
-- They don't limit time or memory. A huge group count is a valid request, and running out of memory stops your program.
+- They don't limit time or memory. A huge list of items is a valid request, and running out of memory stops your program.
 - They take Stet's standard library at its word. That includes one claim that it doesn't prove itself: a sort only asks for the keys of the items in its list.
 - It's proved that the method you asked for is called, and that `:greedy` never calls differencing. Which groups a method chooses isn't proved, beyond the rules above.
 - They allow any division that no single move or swap improves, even if another has a much smaller gap.

@@ -15,6 +15,10 @@ import ./layout {
 import ./proofs/sums
 import ./quota { Quota, can_even_out, counts_are_within_one }
 
+// The result lists every group, so a mistaken count could use up the caller's memory. More groups
+// than this are only allowed if there's an item for each.
+const group_limit = 1_000_000
+
 pub data Item {
   weight: Int,       // Zero or more, in any unit.
   pin: Int? = none,  // The position of the group that this item has to be in.
@@ -104,6 +108,7 @@ pub fn divide(
   claim if method == :greedy { differencing.choose_groups never called }
 
   if group_count < 1 { fail :no_groups }
+  if group_count > max(group_limit, items.size) { fail :too_many_groups }
   total = checked_total(items, group_count)
   var layout = first_layout(items, group_count, method, equal_counts)
   spec first = layout
