@@ -53,6 +53,38 @@ test "items that weigh nothing are spread out around the pinned ones" {
   expect divide(items, 2, each(Method.all)).group_of == [0, 0, 1, 1]
 }
 
+test "items that weigh nothing are shared among groups whose loads differ" {
+  division = divide(weighing([5, 4, 3] + List.filled(30, 0)), 3, each(Method.all))
+  expect loads(division).sorted() == [3, 4, 5]
+  expect division.groups.map(group => group.items.size) == [11, 11, 11]
+  expect division.gap == 2 and division.excess == 1
+}
+
+test "pinned weightless items count toward a group's share, wherever they are in the list" {
+  items =
+    [Item { weight: 9, pin: 0 }] + weighing([0, 0, 0]) + List.filled(2, Item { weight: 0, pin: 1 })
+  expect divide(items, 2, each(Method.all)).group_of == [0, 0, 0, 1, 1, 1]
+}
+
+test "of the groups with the fewest weightless items, the lightest gets the next" {
+  pinned = [Item { weight: 5, pin: 0 }, Item { weight: 3, pin: 1 }, Item { weight: 4, pin: 2 }]
+  division = divide(pinned + weighing([0, 0, 0, 0]), 3, each(Method.all))
+  expect division.group_of == [0, 1, 2, 1, 2, 0, 1]
+}
+
+test "if the loads tie too, a weightless item goes to the smallest group, and then the first" {
+  method = each(Method.all)
+  pinned = [Item { weight: 2, pin: 0 }, Item { weight: 2, pin: 0 }, Item { weight: 4, pin: 1 }]
+  expect divide(pinned + weighing([0]), 2, method).group_of == [0, 0, 1, 1]
+  expect divide(weighing([0, 0, 0]), 2, method).group_of == [0, 1, 0]
+}
+
+test "a weightless item goes by the loads as they are after the moves and swaps" {
+  division = divide(weighing([0, 5, 5, 3, 3, 3]), 2, each(Method.all))
+  expect division.groups.sorted_by(group => group.load)
+    == [Group { items: [0, 3, 4, 5], load: 9 }, Group { items: [1, 2], load: 10 }]
+}
+
 test "pinned items stay put, and the others make up for them" {
   items = [Item { weight: 5, pin: 1 }, Item { weight: 4, pin: 1 }] + weighing([6, 3])
   expect divide(items, 2, each(Method.all)).group_of == [1, 1, 0, 0]
