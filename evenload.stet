@@ -90,6 +90,7 @@ pub fn divide(
   claim if succeeds { lists_items_in_rising_order(result) }
   claim if succeeds { keeps_pins(result, items) }
   claim if succeeds and equal_counts { has_sizes_within_one(result) }
+  claim if succeeds and not equal_counts { shares_out_weightless(result, items) }
   claim if succeeds { no_move_narrows(result, items, equal_counts) }
   claim if succeeds { no_swap_narrows(result, items) }
   claim if succeeds {
@@ -122,6 +123,20 @@ pub fn divide(
   proof stays_settled(division, layout, placements, items, equal_counts)
   proof no_rival_gains_more(division, items)
   division
+}
+
+// Without equal counts, adding unpinned weightless items anywhere in a list moves no other item.
+pub proof fn weightless_items_move_no_others(
+  a: [Item],
+  b: [Item],
+  group_count: Int,
+  method: Method,
+) {
+  require other_items(a) == other_items(b)
+  claim if divide(a, group_count, method) returns of_a
+      and divide(b, group_count, method) returns of_b {
+    groups_of_others(of_a, a) == groups_of_others(of_b, b)
+  }
 }
 
 // Checks each item, and returns the total weight. Since that fits in an Int, so does every load.

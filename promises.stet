@@ -77,6 +77,36 @@ pub spec fn has_sizes_within_one(division: Division) -> Bool {
   }
 }
 
+// A group that was given an unpinned weightless item hasn't two more weightless items than another.
+pub spec fn shares_out_weightless(division: Division, items: [Item]) -> Bool {
+  every given in division.groups {
+    every item in given.items {
+      if items[item].weight == 0 and items[item].pin is none {
+        every other in division.groups {
+          weightless_count(given, items) <= weightless_count(other, items) + 1
+        }
+      }
+    }
+  }
+}
+
+pub spec fn weightless_count(group: Group, items: [Item]) -> Int {
+  group.items.count(item => weight_of(items, item) == 0)
+}
+
+// Whether an item is anything other than an unpinned weightless one.
+pub spec fn is_other(item: Item) -> Bool { item.weight != 0 or item.pin is not none }
+
+pub spec fn other_items(items: [Item]) -> [Item] { items.filter(item => is_other(item)) }
+
+pub spec fn other_positions(items: [Item]) -> [Int] {
+  range_list(0, items.size).filter(at => items.get(at) is some(item) and is_other(item))
+}
+
+pub spec fn groups_of_others(division: Division, items: [Item]) -> [Int?] {
+  other_positions(items).map(at => division.group_of.get(at))
+}
+
 // Whether two groups would be closer together if one passed this much load to the other.
 pub spec fn narrows(giver: Group, taker: Group, amount: Int) -> Bool {
   ((giver.load - amount) - (taker.load + amount)).abs() < (giver.load - taker.load).abs()

@@ -178,24 +178,42 @@ test "the rules hold when the weights add up to the largest Int" (
 }
 
 // A weightless item changes no load, so none of the rules above says where it should go.
-test "when the free items weigh nothing, none would be in a lighter or smaller group if it moved" (
+fn is_shared_out(item: Item) -> Bool { item == Item { weight: 0 } }
+
+// Up to 60 items, of which a third or more weigh nothing, and a few are pinned.
+fn with_many_weightless(seed: u32, range: Int, group_count: Int) -> List<Item> {
+  var rng = random.new(seed)
+  List.filled_by(rng.below(61), _ => Item {
+    weight: if rng.below(3) == 0 { 0 } else { rng.below(range) },
+    pin: if rng.below(5) == 0 { rng.below(group_count) } else { none },
+  })
+}
+
+test "the other items are divided as if the unpinned weightless ones weren't in the list" (
   seed: u32,
   group_count: GroupCount,
 ) {
-  var rng = random.new(seed)
-  range = each(1, 3)
-  items = List.filled_by(rng.below(25), _ => if rng.below(3) == 0 {
-    Item { weight: rng.below(range), pin: rng.below(group_count) }
-  } else {
-    Item { weight: 0 }
-  })
+  (items, method) = (with_many_weightless(seed, each(3, 1000), group_count), each(Method.all))
+  others = List.filled_by(items.size, at => at).filter(at => not is_shared_out(items[at]))
+  group_of = divide(items, group_count, method).group_of
+  expect others.map(at => group_of[at])
+    == divide(others.map(at => items[at]), group_count, method).group_of
+}
 
+test "an unpinned weightless item goes by weightless items, then load, then size, then number" (
+  seed: u32,
+  group_count: GroupCount,
+) {
+  items = with_many_weightless(seed, each(1, 3, 1000), group_count)
   division = divide(items, group_count, each(Method.all))
   for at, item in items {
-    if item.pin is not none { continue }
-    own = division.groups[division.group_of[at]]
-    expect division.groups.all(
-      other => (own.load, own.items.size - 1) <= (other.load, other.items.size)
-    )
+    if not is_shared_out(item) { continue }
+    ranks = List.filled_by(group_count, g => {
+      group = division.groups[g]
+      so_far = group.items.filter(other => other < at or not is_shared_out(items[other]))
+      (so_far.count(other => items[other].weight == 0), group.load, so_far.size, g)
+    })
+
+    expect ranks[division.group_of[at]] == ranks.sorted()[0]
   }
 }
