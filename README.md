@@ -54,6 +54,16 @@ It fails with a `Problem`, which prints as a sentence: `:no_groups`, `:too_many_
 
 There are too many groups when their count is both over 1,000,000 and over the number of items. That limit is fixed.
 
+## Items that weigh nothing
+A weight of 0 can stand for one that you don't know yet. Without equal counts, by either method:
+- The other items are divided exactly as if the unpinned weightless ones weren't in the list.
+- Then each unpinned weightless item, in the order of your list, goes to the group that has the fewest weightless items so far. Pinned weightless items count, wherever they are in the list.
+- If groups tie, it goes to the lightest of them, by the loads in the result. If they still tie, it goes to the one with the fewest items so far, and then to the lowest numbered.
+
+So weights of 5, 4 and 3 with thirty zeros give three groups of 11 items. **Even the heaviest group takes its share,** so if you can estimate a weight, give the estimate.
+
+With equal counts this rule doesn't apply, and weightless items are divided along with the others.
+
 ## Speed
 Hundreds of items take under a millisecond. A million take under a second in 8 groups, and up to about 8 seconds in 300,000, on the inputs in test/large.stet.
 
@@ -62,7 +72,7 @@ Hundreds of items take under a millisecond. A million take under a second in 8 g
 Memory grows with the items plus the groups, empty ones included.
 
 ## What's proved
-The exact words are the claims on `divide`, and promises.stet. They cover both methods, and none rests on a check at run time.
+The exact words are the claims on `divide` and `weightless_items_move_no_others`, and promises.stet. They cover both methods, and none rests on a check at run time.
 
 **Every call** comes to an end, and none panics or overflows, even if the weights add up to the largest Int.
 
@@ -72,9 +82,12 @@ The exact words are the claims on `divide`, and promises.stet. They cover both m
 - There are as many groups as you asked for, and each item is in exactly one. Each group lists its items in rising order.
 - Every pinned item is in its group.
 - With equal counts, the groups' sizes differ by at most one.
+- Without equal counts, a group that was given an unpinned weightless item never has two more weightless items than another group.
 - No move of a free item, and no swap of two, would bring the two groups that it's between closer together. That holds for every pair of groups, including the heaviest and the lightest. With equal counts, only moves to a group with fewer items are permitted.
 - Each load is the sum of its items' weights. `gap` is the heaviest load minus the lightest, and `excess` is the heaviest minus an even share.
 - No other division could lighten the heaviest group by more than `excess`, even one that ignored pins and counts.
+
+**Without equal counts, adding unpinned weightless items** anywhere in your list moves no other item.
 
 **Where the proofs stop:**
 - They don't limit time or memory. A huge list of items is a valid request, and running out of memory stops your program.
@@ -85,7 +98,7 @@ The exact words are the claims on `divide`, and promises.stet. They cover both m
 **Only tested:**
 - That the two methods follow their descriptions. Each is compared with a plain version, with and without pins and equal counts.
 - That `divide` hands the method its items heaviest first and starts from its answer, and that the defaults are differencing and any counts. evenload.tests has worked examples that tell these apart.
-- That items which weigh nothing are spread out as NOTES.md says.
+- That weightless items are shared out in the order of your list, and how their ties are broken.
 - The sentence that a `Problem` prints as.
 
 Beside the proofs, tests/rules.tests checks whole divisions by trying every move and swap, and test/large.stet checks the rules on 100,000 items.

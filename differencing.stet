@@ -28,7 +28,7 @@ pub fn choose_groups(weights: [Int], start: [Tally], equal_counts: Bool) -> List
   claim if equal_counts { evens_out(result, start) }
   claim never panics
 
-  if not equal_counts { return with_any_counts(weights, start) }
+  if not equal_counts { return difference(weights, start, row_size: 1) }
 
   // Rows that have an item for every group keep the counts equal, if they were equal to begin with.
   // So the lightest items are first used to fill each group to the count of the fullest.
@@ -43,19 +43,6 @@ pub fn choose_groups(weights: [Int], start: [Tally], equal_counts: Bool) -> List
   row_groups = difference(weights[..weights.size - fillers.size], filled, row_size: start.size)
   proof counts_carry_over(row_groups, filler_groups, start, filled)
   row_groups + filler_groups
-}
-
-// Differencing picks what to merge by load alone, so it wouldn't spread out the items that weigh
-// nothing. Those are left for the greedy method, which can see each group's count by then.
-fn with_any_counts(weights: [Int], start: [Tally]) -> List<Int> {
-  proved require is_placeable(weights, start, false)
-  claim places_each(result, weights, start)
-  claim never panics
-
-  first_zero = weights.find(0) else weights.size
-  groups = difference(weights[..first_zero], start, row_size: 1)
-  loaded = tallies_after(groups, weights[..first_zero], start)
-  groups + greedy.choose_groups(weights[first_zero..], loaded, equal_counts: false)
 }
 
 // Returns what the groups hold once each weight has joined the group that was chosen for it.

@@ -23,20 +23,6 @@ test "with equal counts, the lightest items fill the places beside the pinned on
   expect choose_groups([9, 8, 7, 3, 2], start, true) == [0, 2, 1, 1, 2]
 }
 
-test "each weightless item is in the lightest group, or the smallest of those that tie" (
-  seed: u32,
-) {
-  var rng = random.new(seed)
-  start = List.filled_by(1 + rng.below(6), _ => Tally { load: rng.below(3), count: rng.below(4) })
-  weights = List.filled_by(rng.below(20), _ => rng.below(4)).sorted().reversed()
-  groups = choose_groups(weights, start, false)
-  tallies = tallies_after(groups, weights, start)
-  for at, group in groups {
-    without_it = Tally { ..tallies[group], count: tallies[group].count - 1 }
-    expect weights[at] > 0 or tallies.all(tally => without_it <= tally)
-  }
-}
-
 // The method as it's usually described, with every side written out. A partial grouping is a list
 // of loads, lightest first.
 fn plain_differencing(take partials: List<List<Int>>) -> List<Int> {

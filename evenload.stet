@@ -2,18 +2,19 @@
 
 pub module
 
-part promises, proofs/evenload
+part promises, proofs/evenload, proofs/others
 
 import ./choice { counts_after, is_placeable, places_each }
 import ./differencing
 import ./greedy
 import ./improve
 import ./layout {
-  Layout, Placed, Tally, count_in, have_same_items, load_in, total_count, total_load,
-  without_groups,
+  Layout, Placed, Tally, count_in, have_same_items, load_in, starts_with_renumbered, total_count,
+  total_load, without_groups,
 }
 import ./proofs/sums
 import ./quota { Quota, can_even_out, counts_are_within_one }
+import ./weightless
 
 // The result lists every group, so a mistaken count could use up the caller's memory. More groups
 // than this are only allowed if there's an item for each.
@@ -103,6 +104,12 @@ pub fn divide(
     }
   }
 
+  // This is why `weightless_items_move_no_others` holds: their groups depend on them alone.
+  claim if succeeds and not equal_counts {
+    settled_layout(other_items(items), group_count, method, false) returns alone
+      and groups_of_others(result, items) == groups_in(alone)
+  }
+
   // Differencing may use the greedy method too, to fill the places beside the pinned items.
   claim if succeeds and method == :differencing { differencing.choose_groups called }
   claim if succeeds and method == :greedy { greedy.choose_groups called }
@@ -111,16 +118,24 @@ pub fn divide(
   if group_count < 1 { fail :no_groups }
   if group_count > max(group_limit, items.size) { fail :too_many_groups }
   total = checked_total(items, group_count)
-  var layout = first_layout(items, group_count, method, equal_counts)
-  spec first = layout
-  improve.settle(edit layout, equal_counts)
-  proof still_holds(first, layout, items)
+  layout = if equal_counts or not items.any(is_shared_out) {
+    settled_layout(items, group_count, method, equal_counts)
+  } else {
+    with_weightless_last(items, group_count, method)
+  }
 
   placements = layout.in_item_order()
   proof placements_line_up(layout, placements, items)
   division = describe(placements, layout.tallies, total)
   proof describes_the_layout(division, layout, placements, items)
   proof stays_settled(division, layout, placements, items, equal_counts)
+  proof if not equal_counts { stays_shared_out(division, layout, placements, items) }
+  proof if not equal_counts
+      and settled_layout(other_items(items), group_count, method, false) returns alone {
+    if every item in items { is_other(item) } { extends_itself(layout, items) }
+    others_keep_their_groups(division, layout, alone, placements, items)
+  }
+
   proof no_rival_gains_more(division, items)
   division
 }
@@ -156,14 +171,73 @@ fn checked_total(items: [Item], group_count: Int) -> Int fails Problem {
   total
 }
 
+fn is_shared_out(item: Item) -> Bool { item.weight == 0 and item.pin is none }
+
+// Divides the other items as a list of their own, and then shares out the unpinned weightless ones.
+// It never really fails, since only equal counts can be refused here.
+fn with_weightless_last(items: [Item], group_count: Int, method: Method) -> Layout fails Problem {
+  proved require can_be_divided(items, group_count)
+  claim succeeds and is_settled(result, items, group_count, false)
+  claim if succeeds { weightless.is_shared_evenly(result) }
+  claim if succeeds {
+    settled_layout(other_items(items), group_count, method, false) returns alone
+      and extends(result, alone, items)
+  }
+
+  others = items.filter(item => not is_shared_out(item))
+  positions = List.filled_by(items.size, at => at)
+  kept = positions.filter(at => not is_shared_out(items[at]))
+  left_out = positions.filter(at => is_shared_out(items[at]))
+  prove others == other_items(items)
+  prove positions == range_list(0, items.size)
+  prove kept == other_positions(items)
+  prove left_out == shared_positions(items)
+  proof others_can_be_divided(items, group_count)
+  proof positions_are_split(items)
+
+  var layout = settled_layout(others, group_count, method, equal_counts: false)
+  spec settled = layout
+  layout.renumber(kept)
+  spec renumbered = layout
+  weightless.share_out(edit layout, left_out)
+  proof holds_every_item(settled, renumbered, layout, items)
+  proof weightless_items_unsettle_nothing(settled, renumbered, layout, kept, left_out)
+  layout
+}
+
+// Places every item, and then makes all the moves and swaps that help.
+fn settled_layout(items: [Item], group_count: Int, method: Method, equal_counts: Bool) -> Layout
+    fails Problem {
+  proved require can_be_divided(items, group_count)
+  claim equal_counts or succeeds
+  claim if fails problem {
+    problem == :pins_prevent_equal_counts and pins_rule_out_equal_counts(items, group_count)
+  }
+
+  claim if succeeds { is_settled(result, items, group_count, equal_counts) }
+  claim never panics
+  claim terminates
+
+  var layout = first_layout(items, group_count, method, equal_counts)
+  spec first = layout
+  improve.settle(edit layout, equal_counts)
+  proof still_holds(first, layout, items)
+  layout
+}
+
 // Places the pinned items, and then the others where the method chooses.
 fn first_layout(items: [Item], group_count: Int, method: Method, equal_counts: Bool) -> Layout
     fails Problem {
-  proved require is_well_formed(items, group_count)
+  proved require can_be_divided(items, group_count)
   claim equal_counts or succeeds
-  claim if fails problem { is_first_problem(problem, items, group_count) }
+  claim if fails problem {
+    problem == :pins_prevent_equal_counts and pins_rule_out_equal_counts(items, group_count)
+  }
+
   claim if succeeds { result.tallies.size == group_count and holds(result, items) }
   claim if succeeds and equal_counts { counts_are_within_one(result.tallies) }
+  claim if succeeds and method == :differencing { differencing.choose_groups called }
+  claim if succeeds and method == :greedy { greedy.choose_groups called }
 
   var layout = Layout.new(group_count)
   var free = place_pinned(edit layout, items)
@@ -187,7 +261,7 @@ fn first_layout(items: [Item], group_count: Int, method: Method, equal_counts: B
 // Puts each pinned item in its group, and returns the positions of the others.
 fn place_pinned(edit layout: Layout, items: [Item]) -> List<Int> {
   proved require layout.pinned.is_empty() and layout.free.is_empty()
-  proved require is_well_formed(items, layout.tallies.size)
+  proved require can_be_divided(items, layout.tallies.size)
   claim layout.tallies.size == old layout.tallies.size
     and holds_pinned(layout, result, items, items.size)
 

@@ -20,7 +20,7 @@ fn Tally.without_item(self, weight: Int) -> Tally {
 // `item` is a position in the caller's list.
 pub data Placed { item: Int, weight: Int, group: Int }
 
-// Pinned items have a list of their own, which only ever grows, so nothing can move them.
+// Pinned items have a list of their own, in which no method changes an item's group.
 pub type Layout {
   pub readonly pinned: List<Placed>,
   pub readonly free: List<Placed>,
@@ -103,6 +103,32 @@ pub fn Layout.move(edit self, at: Int, to: Int) {
   @tallies[placed.group] = @tallies[placed.group].without_item(placed.weight)
   @tallies[to] = @tallies[to].with_item(placed.weight)
   @free[at].group = to
+}
+
+// For a layout of just some of the caller's items, gives each its position in the whole list.
+pub fn Layout.renumber(edit self, positions: [Int]) {
+  proved require every placed in @pinned + @free { 0 <= placed.item < positions.size }
+  claim @is_renumbered(old self, positions)
+  claim never panics
+
+  @pinned = @pinned.map(placed => Placed { ..placed, item: positions[placed.item] })
+  @free = @free.map(placed => Placed { ..placed, item: positions[placed.item] })
+}
+
+pub spec fn Layout.is_renumbered(self, before: Layout, positions: [Int]) -> Bool {
+  @tallies == before.tallies
+    and @pinned.size == before.pinned.size
+    and @free.size == before.free.size
+    and starts_with_renumbered(@pinned, before.pinned, positions)
+    and starts_with_renumbered(@free, before.free, positions)
+}
+
+pub spec fn starts_with_renumbered(all: [Placed], before: [Placed], positions: [Int]) -> Bool {
+  all.size >= before.size and every at, placed in before {
+    positions.get(placed.item) == all[at].item
+      and all[at].weight == placed.weight
+      and all[at].group == placed.group
+  }
 }
 
 // Returns the load that shares a group with the free item at position `at`.

@@ -18,6 +18,14 @@ spec fn holds(layout: Layout, items: [Item]) -> Bool {
     and every placed in layout.free { is_item(placed, items) and items[placed.item].pin is none }
 }
 
+spec fn is_settled(layout: Layout, items: [Item], group_count: Int, equal_counts: Bool) -> Bool {
+  layout.tallies.size == group_count
+    and holds(layout, items)
+    and (not equal_counts or counts_are_within_one(layout.tallies))
+    and improve.no_move_helps(layout, equal_counts)
+    and improve.no_swap_helps(layout)
+}
+
 // Of the first `done` items, the layout has those that are pinned, and `free` lists the others.
 spec fn holds_pinned(layout: Layout, free: [Int], items: [Item], done: Int) -> Bool {
   0 <= done <= items.size

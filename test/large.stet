@@ -12,6 +12,7 @@ type Shape =
   | tiny_and_huge
   | mostly_pinned
   | lopsided_pins
+  | mostly_weightless
 
 fn make_item(shape: Shape, at: Int, group_count: Int, edit rng: random.Rng) -> Item {
   uniform = rng.below(1_000_000_000)
@@ -26,6 +27,10 @@ fn make_item(shape: Shape, at: Int, group_count: Int, edit rng: random.Rng) -> I
       pin: if at % 11 == 0 { none } else { at % group_count },
     }
     :lopsided_pins => Item { weight: uniform, pin: if at % group_count == 0 { 0 } else { none } }
+    :mostly_weightless => Item {
+      weight: if at % 5 == 0 { uniform } else { 0 },
+      pin: if at % 7 == 0 { at % group_count } else { none },
+    }
   }
 }
 
@@ -46,6 +51,16 @@ fn could_narrow_the_gap(items: [Item], division: Division, equal_counts: Bool) -
   })
 }
 
+fn crowds_weightless_items(items: [Item], division: Division) -> Bool {
+  counts = division.groups.map(group => group.items.count(at => items[at].weight == 0))
+  fewest = counts.min() else panic("there is a group")
+  for at, item in items {
+    if item == Item { weight: 0 } and counts[division.group_of[at]] > fewest + 1 { return true }
+  }
+
+  false
+}
+
 fn check(items: [Item], division: Division, equal_counts: Bool) {
   placed = division.groups.flat_map(group => group.items).sorted()
   if placed != List.filled_by(items.size, at => at) { panic("an item was lost or repeated") }
@@ -58,6 +73,7 @@ fn check(items: [Item], division: Division, equal_counts: Bool) {
   sizes = division.groups.map(group => group.items.size).sorted()
   if equal_counts and sizes[sizes.size - 1] - sizes[0] > 1 { panic("the counts aren't equal") }
   if could_narrow_the_gap(items, division, equal_counts) { panic("an exchange was missed") }
+  if not equal_counts and crowds_weightless_items(items, division) { panic("zeros piled up") }
 }
 
 fn main() {
@@ -70,7 +86,7 @@ fn main() {
   for shape in Shape.all {
     for group_count in [8, 1000, item_count * 3 / 10] {
       items = List.filled_by(item_count, at => make_item(shape, at, group_count, edit rng))
-      var line = "{shape}, {group_count} groups:".pad_end(30)
+      var line = "{shape}, {group_count} groups:".pad_end(34)
       for method in Method.all {
         for equal_counts in [false, true] {
           start = Clock.monotonic()
