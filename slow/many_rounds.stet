@@ -1,6 +1,6 @@
 // Times a request that needs many rounds of swaps, at sizes that double. The weights are
 // consecutive numbers with a few far heavier ones among them, and there are two items to a group.
-// NOTES.md has the open question that it's about.
+// That's the price of evening out every pair of groups, which README.md warns of.
 
 import evenload { Item, divide }
 
