@@ -78,7 +78,6 @@ fn first_candidates(layout: Layout) -> List<Candidate> {
 
   var counts = List.filled(layout.tallies.size, 0)
   for at, placed in layout.pinned {
-    invariant counts.size == layout.tallies.size
     invariant every g, count in counts { count == weightless_in(layout.pinned[..at], g) }
 
     if placed.weight == 0 { counts[placed.group] += 1 }

@@ -42,10 +42,8 @@ proof fn others_line_up(items: [Item]) {
     )
     if is_other(items[earlier.size]) {
       prove other_positions(items) == other_positions(earlier) + [earlier.size]
-      prove other_items(items) == other_items(earlier) + [items[earlier.size]]
     } else {
       prove other_positions(items) == other_positions(earlier)
-      prove other_items(items) == other_items(earlier)
     }
   }
 }
@@ -60,11 +58,6 @@ proof fn positions_are_split(items: [Item]) {
   claim other_items(items).size + shared_positions(items).size == items.size
 
   others_line_up(items)
-  permutation_partition(
-    range_list(0, items.size),
-    at => items.get(at) is some(item) and is_other(item),
-    at => items.get(at) is some(item) and not is_other(item),
-  )
 }
 
 proof fn holds_every_item(alone: Layout, between: Layout, layout: Layout, items: [Item]) {
@@ -78,7 +71,6 @@ proof fn holds_every_item(alone: Layout, between: Layout, layout: Layout, items:
   positions_are_split(items)
   numbers = alone.pinned.map(placed => placed.item) + alone.free.map(placed => placed.item)
   moved = between.pinned.map(placed => placed.item) + between.free.map(placed => placed.item)
-  permutation_map(numbers, range_list(0, positions.size), k => positions.get(k) else k)
   prove range_list(0, positions.size).map(k => positions.get(k) else k) == positions
   prove numbers.map(k => positions.get(k) else k) == moved
   prove is_permutation(moved, positions)
@@ -134,9 +126,6 @@ proof fn others_keep_their_groups(
   claim groups_of_others(division, items) == groups_in(alone)
 
   others_line_up(items)
-  prove every placed in layout.pinned + layout.free {
-    division.group_of.get(placed.item) == placed.group
-  }
 
   each_item_is_found(alone, other_items(items), groups_of_others(division, items))
 }
@@ -145,14 +134,6 @@ proof fn each_item_is_found(layout: Layout, items: [Item], groups: [Int?]) {
   require holds(layout, items), groups.size == items.size
   require every placed in layout.pinned + layout.free { groups[placed.item] == placed.group }
   claim groups == groups_in(layout)
-
-  all = layout.pinned + layout.free
-  prove all.size == items.size
-  prove every item in 0..items.size {
-    any placed in all { placed.item == item }
-  }
-
-  prove every item in 0..items.size { group_in(all, item) == groups[item] }
 }
 
 proof fn weightless_members_add_up(placements: [Placed], items: [Item], group: Int) {

@@ -29,9 +29,6 @@ proof fn requeues(rest: [Candidate], next: Candidate, served: Candidate, counts:
   claim is_queue_for(rest + [served], counts.with_item_at(next.group, counts[next.group] + 1))
 
   prove times_listed(rest + [next], next.group) == 1
-  prove times_listed(rest, next.group) == 0
-  prove every waiting in rest { waiting.group != next.group }
-  prove next.weightless_count == counts[next.group]
 }
 
 proof fn stays_shared_evenly(before: Layout, after: Layout, placed: Placed) {
