@@ -65,7 +65,7 @@ So weights of 5, 4 and 3 with thirty zeros give three groups of 11 items. **Even
 With equal counts this rule doesn't apply, and weightless items are divided along with the others.
 
 ## Speed
-Hundreds of items take under a millisecond. A million take under a second in 8 groups, and up to about 8 seconds in 300,000, on the inputs in test/large.stet.
+Hundreds of items take under a millisecond. A million take up to about a second in 8 groups, and up to about 10 seconds in 300,000, on the inputs in test/large.stet.
 
 **With thousands of groups and only a few items in each, the time can grow with the square of the items.** Evenly spaced weights are among the slow inputs. In slow/many_rounds.stet, with two items to a group, 12,500 items take under a second and 100,000 take over a minute. The number of rounds of swaps has no useful proved limit, so limit the size of a request that comes from outside.
 
