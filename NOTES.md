@@ -13,8 +13,15 @@ None.
 7. No request makes the package panic, overflow or run forever, though a huge list of items can run out of memory.
 8. Without equal counts, a group that was given an unpinned weightless item never has two more weightless items than another group.
 9. Without equal counts, adding unpinned weightless items anywhere in my list moves no item that weighs something.
+10. If I hand a division back as the last groups, and change nothing else, I get that division again and nothing moves.
+11. `moved` lists exactly the items that have a last group and aren't in it, in rising order.
+12. Whatever last groups I give, all of these rules hold, and only a negative one can get my request refused. An item with a last group is free unless it's pinned.
+13. If every item has a last group, and leaving them all there keeps these rules, nothing moves.
+14. If an unpinned item left a group, no unpinned item of the same weight came into that group.
 
 ## Other rules that a user would notice
 - With equal counts and pins, differencing first fills every group to the count of the fullest, greedily and with the lightest items, and only differences the rest.
+- With equal counts, a group that's too full gives up the unpinned items that come last in the list, and they're placed as new ones are. Moves and swaps can still bring them back.
+- A pinned item's last group, or one that's gone, changes only `moved`. If no other item has one, the groups are those of a request with no last groups.
 - Asking for more groups than items isn't an error, up to 1,000,000 groups, and nor is an empty list. Some groups are then empty.
-- If a request has several problems, the one reported is a group count below one or too many groups, or else the first that's met going through the items. An item's weight is checked first, then its pin, and then the total so far. Pins that prevent equal counts come last.
+- If a request has several problems, the one reported is a group count below one or too many groups, or else the first that's met going through the items. An item's weight is checked first, then its pin, then its last group, and then the total so far. Pins that prevent equal counts come last.
