@@ -23,6 +23,10 @@ const group_limit = 1_000_000
 pub data Item {
   weight: Int,       // Zero or more, in any unit.
   pin: Int? = none,  // The position of the group that this item has to be in.
+
+  // The group that this item was in last time, which it prefers to stay in. An item without one is
+  // new, and so is one whose group is gone.
+  last_group: Int? = none,
 }
 
 // How the items are divided at first. Either way, moves and swaps then improve the result.
@@ -45,6 +49,9 @@ pub data Division {
   // The heaviest group's load minus an even share of the total, rounded up. No other division could
   // lighten the heaviest group by more than this.
   excess: Int,
+
+  // The positions of the items that have a last group and are now in another, in rising order.
+  moved: List<Int> = [],
 }
 
 // Why a request was refused. A case that holds a number names an item by its position.
@@ -53,6 +60,7 @@ pub type Problem =
   | too_many_groups
   | negative_weight(Int)
   | pin_out_of_range(Int)
+  | negative_last_group(Int)
   | total_too_large
   | pins_prevent_equal_counts
 
@@ -63,6 +71,7 @@ Problem is Shown {
       :too_many_groups => "there are over a million groups, and more groups than items"
       :negative_weight(item) => "item {item} has a negative weight"
       :pin_out_of_range(item) => "item {item} is pinned to a group that doesn't exist"
+      :negative_last_group(item) => "item {item} has a negative last group"
       :total_too_large => "the weights add up to more than an Int can hold"
       :pins_prevent_equal_counts => "too many items are pinned together for the counts to be equal"
     }
@@ -104,6 +113,8 @@ pub fn divide(
     }
   }
 
+  claim if succeeds { lists_what_moved(result, items) }
+
   // This is why `weightless_items_move_no_others` holds: their groups depend on them alone.
   claim if succeeds and not equal_counts {
     settled_layout(other_items(items), group_count, method, false) returns alone
@@ -126,7 +137,7 @@ pub fn divide(
 
   placements = layout.in_item_order()
   proof placements_line_up(layout, placements, items)
-  division = describe(placements, layout.tallies, total)
+  division = describe(placements, layout.tallies, items, total)
   proof describes_the_layout(division, layout, placements, items)
   proof stays_settled(division, layout, placements, items, equal_counts)
   proof if not equal_counts { stays_shared_out(division, layout, placements, items) }
@@ -165,6 +176,7 @@ fn checked_total(items: [Item], group_count: Int) -> Int fails Problem {
   for at, item in items {
     if item.weight < 0 { fail :negative_weight(at) }
     if item.pin is some(group) and not (0 <= group < group_count) { fail :pin_out_of_range(at) }
+    if item.last_group is some(group) and group < 0 { fail :negative_last_group(at) }
     total = total.checked_add(item.weight) else fail :total_too_large
   }
 
@@ -300,14 +312,17 @@ fn place_free(edit layout: Layout, free: [Int], weights: [Int], groups: [Int]) {
 }
 
 // `placements` has an entry for each item, in the caller's order.
-fn describe(placements: [Placed], tallies: [Tally], total: Int) -> Division {
+fn describe(placements: [Placed], tallies: [Tally], items: [Item], total: Int) -> Division {
   proved require tallies.size >= 1 and total >= 0 and every tally in tallies { tally.load >= 0 }
   proved require every placed in placements { 0 <= placed.group < tallies.size }
+  proved require placements.size == items.size
   claim describes(result, placements, tallies)
+  claim lists_what_moved(result, items)
   claim has_gap_for(result, total)
   claim never panics
 
   var groups = tallies.map(tally => Group { items: [], load: tally.load })
+  var moved = List<Int>()
   for at, placed in placements {
     invariant groups.size == tallies.size
     invariant every g, group in groups {
@@ -315,6 +330,7 @@ fn describe(placements: [Placed], tallies: [Tally], total: Int) -> Division {
     }
 
     groups[placed.group].items.push(placed.item)
+    if items[at].last_group is some(last) and last != placed.group { moved.push(at) }
   }
 
   loads = groups.map(group => group.load)
@@ -325,5 +341,6 @@ fn describe(placements: [Placed], tallies: [Tally], total: Int) -> Division {
     group_of: placements.map(placed => placed.group),
     gap: heaviest - lightest,
     excess: heaviest - total.ceil_div(groups.size),
+    moved,
   }
 }

@@ -175,6 +175,7 @@ test "a refusal says what's wrong" {
     == "there are over a million groups, and more groups than items"
   expect "{Problem.negative_weight(3)}" == "item 3 has a negative weight"
   expect "{Problem.pin_out_of_range(3)}" == "item 3 is pinned to a group that doesn't exist"
+  expect "{Problem.negative_last_group(3)}" == "item 3 has a negative last group"
   expect "{Problem.total_too_large}" == "the weights add up to more than an Int can hold"
   expect "{Problem.pins_prevent_equal_counts}"
     == "too many items are pinned together for the counts to be equal"

@@ -19,11 +19,19 @@ pub spec fn has_too_many_groups(items: [Item], group_count: Int) -> Bool {
 }
 
 pub spec fn is_valid_item(item: Item, group_count: Int) -> Bool {
-  item.weight >= 0 and (item.pin is none or (item.pin is some(group) and 0 <= group < group_count))
+  item.weight >= 0 and has_valid_pin(item, group_count) and not has_negative_last_group(item)
+}
+
+pub spec fn has_valid_pin(item: Item, group_count: Int) -> Bool {
+  item.pin is none or (item.pin is some(group) and 0 <= group < group_count)
+}
+
+pub spec fn has_negative_last_group(item: Item) -> Bool {
+  item.last_group is some(group) and group < 0
 }
 
 // The request has this problem, and none that ranks before it. The group count comes first, and
-// then each item in turn: its weight, its pin, and the total so far.
+// then each item in turn: its weight, its pin, its last group, and the total so far.
 pub spec fn is_first_problem(problem: Problem, items: [Item], group_count: Int) -> Bool {
   match problem {
     :no_groups => group_count < 1
@@ -31,7 +39,11 @@ pub spec fn is_first_problem(problem: Problem, items: [Item], group_count: Int) 
     :negative_weight(at) => is_well_formed_before(at, items, group_count) and items[at].weight < 0
     :pin_out_of_range(at) => is_well_formed_before(at, items, group_count)
       and items[at].weight >= 0
-      and not is_valid_item(items[at], group_count)
+      and not has_valid_pin(items[at], group_count)
+    :negative_last_group(at) => is_well_formed_before(at, items, group_count)
+      and items[at].weight >= 0
+      and has_valid_pin(items[at], group_count)
+      and has_negative_last_group(items[at])
     :total_too_large => any at in 0..items.size {
       is_well_formed_before(at, items, group_count)
         and is_valid_item(items[at], group_count)
@@ -69,6 +81,13 @@ pub spec fn keeps_pins(division: Division, items: [Item]) -> Bool {
   every at, item in items {
     if item.pin is some(group) { division.group_of.get(at) == group }
   }
+}
+
+// `moved` has the items that aren't in their last group and no others, in rising order.
+pub spec fn lists_what_moved(division: Division, items: [Item]) -> Bool {
+  division.moved == range_list(0, items.size).filter(at => {
+    items.get(at)?.last_group is some(last) and division.group_of.get(at) != last
+  })
 }
 
 pub spec fn has_sizes_within_one(division: Division) -> Bool {
