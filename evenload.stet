@@ -185,6 +185,16 @@ fn checked_total(items: [Item], group_count: Int) -> Int fails Problem {
 
 fn is_shared_out(item: Item) -> Bool { item.weight == 0 and item.pin is none }
 
+// An item's "home" is its last group, unless that's gone or the item is pinned.
+fn home_of(item: Item, group_count: Int) -> Int? {
+  group = try item.last_group
+  if item.pin is none and group < group_count { group } else { none }
+}
+
+fn any_has_a_home(items: [Item], group_count: Int) -> Bool {
+  items.any(item => home_of(item, group_count) is not none)
+}
+
 // Divides the other items as a list of their own, and then shares out the unpinned weightless ones.
 // It never really fails, since only equal counts can be refused here.
 fn with_weightless_last(items: [Item], group_count: Int, method: Method) -> Layout fails Problem {
@@ -237,7 +247,7 @@ fn settled_layout(items: [Item], group_count: Int, method: Method, equal_counts:
   layout
 }
 
-// Places the pinned items, and then the others where the method chooses.
+// Places the pinned items, then those that can stay, and then the others where the method chooses.
 fn first_layout(items: [Item], group_count: Int, method: Method, equal_counts: Bool) -> Layout
     fails Problem {
   proved require can_be_divided(items, group_count)
@@ -258,6 +268,10 @@ fn first_layout(items: [Item], group_count: Int, method: Method, equal_counts: B
     fail :pins_prevent_equal_counts
   }
 
+  if any_has_a_home(items, group_count) {
+    free = place_staying(edit layout, free, items, equal_counts)
+  }
+
   free.sort_by_int(item => -items[item].weight)
   weights = free.map(item => items[item].weight)
   groups = match method {
@@ -266,7 +280,6 @@ fn first_layout(items: [Item], group_count: Int, method: Method, equal_counts: B
   }
 
   place_free(edit layout, free, weights, groups)
-  prove layout.free.map(placed => placed.item) == free
   layout
 }
 
@@ -291,9 +304,29 @@ fn place_pinned(edit layout: Layout, items: [Item]) -> List<Int> {
   free
 }
 
+// Puts the free items in their homes, and returns the positions of those that have none. With equal
+// counts, it also returns those that there's no room for.
+fn place_staying(edit layout: Layout, free: [Int], items: [Item], equal_counts: Bool) -> List<Int> {
+  var homes = free.map(item => home_of(items[item], layout.tallies.size))
+  if equal_counts {
+    var quota = Quota.for_adding(free.size, layout.tallies) else panic("the pins were checked")
+    homes = quota.admit_each(homes, layout.tallies.map(tally => tally.count))
+  }
+
+  var homeless = List<Int>()
+  for at, item in free {
+    match homes[at] {
+      some(group) => layout.place(Placed { item, weight: items[item].weight, group })
+      none => homeless.push(item)
+    }
+  }
+
+  homeless
+}
+
 // Puts each free item in the group that the method chose for it.
 fn place_free(edit layout: Layout, free: [Int], weights: [Int], groups: [Int]) {
-  proved require layout.free.is_empty() and free.size == weights.size
+  proved require free.size == weights.size
   proved require is_placeable(weights, layout.tallies, false)
   proved require places_each(groups, weights, layout.tallies)
   claim layout.pinned == old layout.pinned and layout.tallies.size == old layout.tallies.size

@@ -60,6 +60,22 @@ pub fn Quota.admit(edit self, count: Int) -> Bool {
   true
 }
 
+// Goes down a list of items, each of which may want a group, and admits each that there's room for.
+// Returns the groups that they were admitted to. `start` is what each group holds already.
+pub fn Quota.admit_each(edit self, wanted: [Int?], start: [Int]) -> List<Int?> {
+  var counts = copy start, admitted = List<Int?>()
+  for wish in wanted {
+    if wish is some(group) and @admit(counts[group]) {
+      counts[group] += 1
+      admitted.push(group)
+    } else {
+      admitted.push(none)
+    }
+  }
+
+  admitted
+}
+
 pub spec fn are_within_one(counts: [Int]) -> Bool {
   every a in counts {
     every b in counts { a <= b + 1 }

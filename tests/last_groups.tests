@@ -1,8 +1,49 @@
 // Worked examples of starting from the last division, by both methods.
 
-import evenload { Item, Method, divide }
+import evenload { Division, Item, Method, divide }
 
 fn was_in(last_group: Int, weight: Int) -> Item { Item { weight, last_group } }
+
+fn loads(division: Division) -> List<Int> { division.groups.map(group => group.load) }
+
+test "nothing moves if the promises hold, even if starting afresh would give a smaller gap" {
+  method = each(Method.all)
+  items = [was_in(1, 9), was_in(1, 9), was_in(0, 7), was_in(0, 7), was_in(0, 4), was_in(0, 4)]
+  division = divide(items, 2, method)
+  expect division.moved == [] and loads(division) == [22, 18] and division.gap == 4
+  expect divide(items.map(item => Item { weight: item.weight }), 2, method).gap == 0
+}
+
+test "a new item is placed around the others" {
+  items = [was_in(1, 10), was_in(0, 10), was_in(1, 4), Item { weight: 4 }]
+  division = divide(items, 2, each(Method.all), each(false, true))
+  expect division.group_of == [1, 0, 1, 0] and division.moved == []
+}
+
+// No move or swap improves either method's first placement, so these are the loads it gives by
+// hand.
+test "new items are placed by the method that's asked for" {
+  items = [was_in(1, 20)] + [18, 18, 11, 5, 3].map(weight => Item { weight })
+  expect loads(divide(items, 2, :greedy)) == [39, 36]
+  expect loads(divide(items, 2, :differencing)) == [37, 38]
+}
+
+test "an item whose group is gone is placed as a new one, and listed as moved" {
+  items = [was_in(1, 6), was_in(0, 6), was_in(2, 3), was_in(Int.max_value(), 3)]
+  division = divide(items, 2, each(Method.all), each(false, true))
+  expect division.group_of[..2] == [1, 0] and loads(division) == [9, 9]
+  expect division.moved == [2, 3]
+}
+
+test "a group that's too full for equal counts gives items up" {
+  method = each(Method.all)
+  items = [was_in(0, 9)] + List.filled(3, was_in(1, 1))
+  expect divide(items, 2, method).moved == []
+
+  division = divide(items, 2, method, equal_counts: true)
+  expect division.moved == [3] and loads(division) == [10, 2]
+  expect divide(List.filled(4, was_in(0, 1)), 2, method, equal_counts: true).moved == [2, 3]
+}
 
 test "nothing is listed as moved if no item has a last group" {
   items = [Item { weight: 5 }, Item { weight: 4, pin: 0 }, Item { weight: 0 }]

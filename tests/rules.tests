@@ -31,6 +31,13 @@ fn expect_each_item_once(request: Request, division: Division) {
   }
 }
 
+fn expect_moved_is_exact(request: Request, division: Division) {
+  expect division.moved == List.filled_by(request.items.size, at => at).filter(at => {
+    request.items[at].last_group is some(last)
+      and (last >= request.group_count or not division.groups[last].items.has(at))
+  })
+}
+
 fn keeps_pins(request: Request, groups: [List<Int>]) -> Bool {
   for at, item in request.items {
     if item.pin is some(group) and not groups[group].has(at) { return false }
@@ -104,6 +111,7 @@ fn expect_rules_hold(request: Request) {
   division = answer(request)
   expect_each_item_once(request, division)
   expect_true_figures(request, division)
+  expect_moved_is_exact(request, division)
 
   groups = division.groups.map(group => group.items)
   expect is_permitted(request, groups)
@@ -175,6 +183,50 @@ test "the rules hold when the weights add up to the largest Int" (
     method: each(Method.all),
     equal_counts: each(false, true),
   })
+}
+
+// Up to 24 items, whose last groups are spread out or crowded together. Some items are new, and
+// some were in a group that's gone.
+fn with_last_groups(seed: u32, range: Int, group_count: Int) -> List<Item> {
+  var rng = random.new(seed)
+  last_count = 1 + rng.below(group_count + 2)
+  List.filled_by(rng.below(25), _ => Item {
+    weight: rng.below(range),
+    pin: if rng.below(8) == 0 { rng.below(group_count) } else { none },
+    last_group: if rng.below(6) == 0 { none } else { rng.below(last_count) },
+  })
+}
+
+fn each_request_with_last_groups(seed: u32, group_count: Int) -> List<Request> {
+  var requests = List<Request>()
+  for range in [2, 5, 1000, Int.max_value() / 24] {
+    items = with_last_groups(seed, range, group_count)
+    for method in Method.all {
+      for equal_counts in [false, true] {
+        requests.push(Request { items, group_count, method, equal_counts })
+      }
+    }
+  }
+
+  requests
+}
+
+test "the rules hold whatever the last groups are" (seed: u32, group_count: GroupCount) {
+  for request in each_request_with_last_groups(seed, group_count) { expect_rules_hold(request) }
+}
+
+test "a last group that's gone, or a pinned item's, changes no item's group" (
+  seed: u32,
+  group_count: GroupCount,
+) {
+  for request in each_request_with_last_groups(seed, group_count).filter(can_be_met) {
+    items = request.items.map(item => {
+      is_ignored = item.pin is not none or (item.last_group is some(last) and last >= group_count)
+      if is_ignored { Item { ..item, last_group: none } } else { item }
+    })
+
+    expect answer(request).groups == answer(Request { ..request, items }).groups
+  }
 }
 
 // A weightless item changes no load, so none of the rules above says where it should go.
