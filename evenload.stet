@@ -221,7 +221,8 @@ fn with_weightless_last(items: [Item], group_count: Int, method: Method) -> Layo
   spec settled = layout
   layout.renumber(kept)
   spec renumbered = layout
-  weightless.share_out(edit layout, left_out)
+  homes = left_out.map(at => home_of(items[at], group_count))
+  weightless.share_out(edit layout, left_out, homes)
   proof holds_every_item(settled, renumbered, layout, items)
   proof weightless_items_unsettle_nothing(settled, renumbered, layout, kept, left_out)
   layout
@@ -310,7 +311,8 @@ fn place_staying(edit layout: Layout, free: [Int], items: [Item], equal_counts: 
   var homes = free.map(item => home_of(items[item], layout.tallies.size))
   if equal_counts {
     var quota = Quota.for_adding(free.size, layout.tallies) else panic("the pins were checked")
-    homes = quota.admit_each(homes, layout.tallies.map(tally => tally.count))
+    var counts = layout.tallies.map(tally => tally.count)
+    homes = quota.admit_each(homes, edit counts)
   }
 
   var homeless = List<Int>()

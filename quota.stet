@@ -44,6 +44,18 @@ pub fn Quota.for_adding(added: Int, start: [Tally]) -> Quota? {
   Quota { share, spare }
 }
 
+// Returns the quota for dealing `added` items, each to a group that has the fewest. A group that's
+// over the quota already gets none.
+pub fn Quota.for_dealing(added: Int, counts: [Int]) -> Quota {
+  var share = 0, spare = added
+  loop {
+    open = counts.count(count => count <= share)
+    if open > spare { return Quota { share, spare } }
+    share += 1
+    spare -= open
+  }
+}
+
 // Whether this is what's left of `before` once it has admitted an item to a group of `count`.
 pub spec fn Quota.follows(self, before: Quota, count: Int) -> Bool {
   before.has_room(count)
@@ -61,9 +73,9 @@ pub fn Quota.admit(edit self, count: Int) -> Bool {
 }
 
 // Goes down a list of items, each of which may want a group, and admits each that there's room for.
-// Returns the groups that they were admitted to. `start` is what each group holds already.
-pub fn Quota.admit_each(edit self, wanted: [Int?], start: [Int]) -> List<Int?> {
-  var counts = copy start, admitted = List<Int?>()
+// Returns the groups that they were admitted to. `counts` is kept up to date with them.
+pub fn Quota.admit_each(edit self, wanted: [Int?], edit counts: List<Int>) -> List<Int?> {
+  var admitted = List<Int?>()
   for wish in wanted {
     if wish is some(group) and @admit(counts[group]) {
       counts[group] += 1

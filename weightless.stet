@@ -4,9 +4,11 @@
 part proofs/weightless
 
 import ./layout { Layout, Placed, Tally, total_count }
+import ./quota { Quota }
 
-// The fields are in the order that decides which group gets the next item.
-data Candidate { weightless_count: Int, tally: Tally, group: Int }
+// The fields are in the order that decides which group gets the next item. `others` is a tally of
+// the group's items that weigh something.
+data Candidate { weightless_count: Int, others: Tally, group: Int }
 
 Candidate is Ordered
 
@@ -39,41 +41,24 @@ pub spec fn has_added(layout: Layout, before: Layout, items: [Int]) -> Bool {
     and every g, tally in layout.tallies { tally.load == before.tallies[g].load }
 }
 
-// Places each item in turn. `items` are positions in the caller's list.
-pub fn share_out(edit layout: Layout, items: [Int]) {
+// Each item in turn stays in its home if an even share is still possible, and the rest are dealt
+// out. `items` are positions in the caller's list, and `homes` has an entry for each.
+pub fn share_out(edit layout: Layout, items: [Int], homes: [Int?]) {
   proved require every placed in layout.free { placed.weight > 0 }
   proved require total_count(layout.tallies) + items.size <= Size.max_items()
   claim has_added(layout, old layout, items) and is_shared_evenly(layout)
   claim never panics
 
-  var queue = Heap.of(first_candidates(layout), comes_first)
+  groups = choose_groups(homes, pinned_counts(layout), layout.tallies)
   for at, item in items {
     invariant has_added(layout, old layout, items[..at])
-    invariant is_shared_evenly(layout)
-    invariant is_heap(queue.items(), comes_first)
-    invariant is_queue_for(queue.items(), weightless_counts(layout))
 
-    spec (before, waiting) = (layout, queue.items())
-    next = queue.pop(comes_first) else panic("there is at least one group")
-    proof the_first_has_fewest(waiting, next, weightless_counts(before))
-    placed = Placed { item, weight: 0, group: next.group }
-    layout.place(placed)
-    proof stays_shared_evenly(before, layout, placed)
-    served = Candidate {
-      weightless_count: next.weightless_count + 1,
-      tally: layout.tallies[next.group],
-      group: next.group,
-    }
-
-    proof requeues(queue.items(), next, served, weightless_counts(before))
-    queue.push(served, comes_first)
+    layout.place(Placed { item, weight: 0, group: groups[at] })
   }
 }
 
 // At first, the only weightless items in the layout are pinned ones.
-fn first_candidates(layout: Layout) -> List<Candidate> {
-  proved require every placed in layout.free { placed.weight > 0 }
-  claim is_queue_for(result, weightless_counts(layout))
+fn pinned_counts(layout: Layout) -> List<Int> {
   claim never panics
 
   var counts = List.filled(layout.tallies.size, 0)
@@ -83,11 +68,29 @@ fn first_candidates(layout: Layout) -> List<Candidate> {
     if placed.weight == 0 { counts[placed.group] += 1 }
   }
 
-  List.filled_by(counts.size, group => Candidate {
+  counts
+}
+
+// Returns a group for each item. `start` is how many weightless items each group holds already.
+fn choose_groups(homes: [Int?], start: [Int], tallies: [Tally]) -> List<Int> {
+  var quota = Quota.for_dealing(homes.size, start), counts = copy start
+  staying = quota.admit_each(homes, edit counts)
+  candidates = List.filled_by(counts.size, group => Candidate {
     weightless_count: counts[group],
-    tally: layout.tallies[group],
+    others: Tally { load: tallies[group].load, count: tallies[group].count - start[group] },
     group,
   })
+
+  var queue = Heap.of(candidates, comes_first), groups = List<Int>()
+  for home in staying { groups.push(home else deal(edit queue)) }
+  groups
+}
+
+// Gives one more item to the group that comes first, and returns that group.
+fn deal(edit queue: Heap<Candidate>) -> Int {
+  next = queue.pop(comes_first) else panic("there is at least one group")
+  queue.push(Candidate { ..next, weightless_count: next.weightless_count + 1 }, comes_first)
+  next.group
 }
 
 fn comes_first(a: Candidate, b: Candidate) -> Bool { a < b }

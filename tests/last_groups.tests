@@ -45,6 +45,18 @@ test "a group that's too full for equal counts gives items up" {
   expect divide(List.filled(4, was_in(0, 1)), 2, method, equal_counts: true).moved == [2, 3]
 }
 
+test "weightless items stay while an even share is possible, and the rest are dealt out" {
+  items = [was_in(0, 9), was_in(1, 1), Item { weight: 0 }] + List.filled(4, was_in(0, 0))
+  division = divide(items, 2, each(Method.all))
+  expect division.group_of == [0, 1, 1, 0, 0, 0, 1] and division.moved == [6]
+}
+
+test "a weightless item leaves a group whose share is taken by pinned ones" {
+  items = [was_in(0, 0)] + List.filled(3, was_in(1, 0)) + List.filled(5, Item { weight: 0, pin: 0 })
+  division = divide(items, 3, each(Method.all))
+  expect division.group_of[..4] == [2, 1, 1, 2] and division.moved == [0, 3]
+}
+
 test "nothing is listed as moved if no item has a last group" {
   items = [Item { weight: 5 }, Item { weight: 4, pin: 0 }, Item { weight: 0 }]
   expect divide(items, 2, each(Method.all), each(false, true)).moved == []

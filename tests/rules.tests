@@ -230,14 +230,21 @@ test "a last group that's gone, or a pinned item's, changes no item's group" (
 }
 
 // A weightless item changes no load, so none of the rules above says where it should go.
-fn is_shared_out(item: Item) -> Bool { item == Item { weight: 0 } }
+fn is_shared_out(item: Item) -> Bool { item.weight == 0 and item.pin is none }
 
-// Up to 60 items, of which a third or more weigh nothing, and a few are pinned.
-fn with_many_weightless(seed: u32, range: Int, group_count: Int) -> List<Item> {
+// Up to 60 items, of which a third or more weigh nothing, and a few are pinned. Their last
+// groups are below `last_count`, and they have none if that's 0.
+fn with_many_weightless(
+  seed: u32,
+  range: Int,
+  group_count: Int,
+  last_count: Int = 0,
+) -> List<Item> {
   var rng = random.new(seed)
   List.filled_by(rng.below(61), _ => Item {
     weight: if rng.below(3) == 0 { 0 } else { rng.below(range) },
     pin: if rng.below(5) == 0 { rng.below(group_count) } else { none },
+    last_group: if last_count > 0 and rng.below(4) > 0 { rng.below(last_count) } else { none },
   })
 }
 
@@ -245,7 +252,8 @@ test "the other items are divided as if the unpinned weightless ones weren't in 
   seed: u32,
   group_count: GroupCount,
 ) {
-  (items, method) = (with_many_weightless(seed, each(3, 1000), group_count), each(Method.all))
+  items = with_many_weightless(seed, each(3, 1000), group_count, each(0, 2, 7))
+  method = each(Method.all)
   others = List.filled_by(items.size, at => at).filter(at => not is_shared_out(items[at]))
   group_of = divide(items, group_count, method).group_of
   expect others.map(at => group_of[at])
@@ -267,5 +275,54 @@ test "an unpinned weightless item goes by weightless items, then load, then size
     })
 
     expect ranks[division.group_of[at]] == ranks.sorted()[0]
+  }
+}
+
+// Whether groups with these counts of weightless items could take `left` more, so that none which
+// is given one has two more than another. Dealing each to the smallest does that if anything can.
+fn can_share_evenly(take counts: List<Int>, take given: List<Int>, left: Int) -> Bool {
+  for _ in 0..left {
+    smallest = counts.find_min_by(count => count) else panic("there is a group")
+    counts[smallest] += 1
+    given.push(smallest)
+  }
+
+  given.all(g => counts.all(other => counts[g] <= other + 1))
+}
+
+test "a weightless item stays exactly if an even share is still possible, and the rest are dealt" (
+  seed: u32,
+  group_count: GroupCount,
+) {
+  items = with_many_weightless(seed, each(1, 3, 1000), group_count, each(1, 2, 7))
+  division = divide(items, group_count, each(Method.all))
+  shared = List.filled_by(items.size, at => at).filter(at => is_shared_out(items[at]))
+  others = division.groups.map(group => group.items.filter(at => not is_shared_out(items[at])))
+  var counts = others.map(group => group.count(at => items[at].weight == 0))
+  var given = List<Int>(), rest = List<Int>()
+  for at in shared {
+    if items[at].last_group is some(last) and last < group_count {
+      var with_it = copy counts
+      with_it[last] += 1
+      if can_share_evenly(with_it, given + [last], shared.size - given.size - 1) {
+        expect division.group_of[at] == last
+        counts = with_it
+        given.push(last)
+        continue
+      }
+    }
+
+    rest.push(at)
+  }
+
+  for at in rest {
+    ranks = List.filled_by(group_count, g => {
+      (counts[g], division.groups[g].load, others[g].size + given.count(other => other == g), g)
+    })
+
+    group = division.group_of[at]
+    expect ranks[group] == ranks.sorted()[0]
+    counts[group] += 1
+    given.push(group)
   }
 }
