@@ -6,6 +6,7 @@ part promises, proofs/evenload, proofs/others
 
 import ./choice { counts_after, is_placeable, places_each }
 import ./differencing
+import ./equals
 import ./greedy
 import ./improve
 import ./layout {
@@ -244,6 +245,10 @@ fn settled_layout(items: [Item], group_count: Int, method: Method, equal_counts:
   var layout = first_layout(items, group_count, method, equal_counts)
   spec first = layout
   improve.settle(edit layout, equal_counts)
+  if any_has_a_home(items, group_count) {
+    equals.send_home(edit layout, items.map(item => home_of(item, group_count)))
+  }
+
   proof still_holds(first, layout, items)
   layout
 }

@@ -105,6 +105,17 @@ pub fn Layout.move(edit self, at: Int, to: Int) {
   @free[at].group = to
 }
 
+// Exchanges the free items at two positions, which weigh the same. Each position keeps its group.
+pub fn Layout.trade_places(edit self, a: Int, b: Int) {
+  proved require 0 <= a < @free.size and 0 <= b < @free.size and @free[a].weight == @free[b].weight
+  claim have_same_items(self, old self) and @tallies == old @tallies
+  claim never panics
+
+  item = @free[a].item
+  @free[a].item = @free[b].item
+  @free[b].item = item
+}
+
 // For a layout of just some of the caller's items, gives each its position in the whole list.
 pub fn Layout.renumber(edit self, positions: [Int]) {
   proved require every placed in @pinned + @free { 0 <= placed.item < positions.size }

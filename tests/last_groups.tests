@@ -45,6 +45,14 @@ test "a group that's too full for equal counts gives items up" {
   expect divide(List.filled(4, was_in(0, 1)), 2, method, equal_counts: true).moved == [2, 3]
 }
 
+test "a new group takes an item from each of the others, and no equals trade places" {
+  items = List.filled(3, was_in(0, 4)) + List.filled(3, was_in(1, 4))
+  division = divide(items, 3, each(Method.all), each(false, true))
+  expect division.groups.all(group => group.items.size == 2)
+  expect division.moved.map(at => items[at].last_group) == [0, 1]
+  expect division.groups[2].items == division.moved
+}
+
 test "weightless items stay while an even share is possible, and the rest are dealt out" {
   items = [was_in(0, 9), was_in(1, 1), Item { weight: 0 }] + List.filled(4, was_in(0, 0))
   division = divide(items, 2, each(Method.all))

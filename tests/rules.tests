@@ -38,6 +38,15 @@ fn expect_moved_is_exact(request: Request, division: Division) {
   })
 }
 
+fn expect_none_made_way_for_its_equal(request: Request, division: Division) {
+  for left in division.moved.map(at => request.items[at]).filter(item => item.pin is none) {
+    for at, item in request.items {
+      came_in = left.last_group == division.group_of[at] and item.last_group != left.last_group
+      expect not (came_in and item.pin is none and item.weight == left.weight)
+    }
+  }
+}
+
 fn keeps_pins(request: Request, groups: [List<Int>]) -> Bool {
   for at, item in request.items {
     if item.pin is some(group) and not groups[group].has(at) { return false }
@@ -112,6 +121,7 @@ fn expect_rules_hold(request: Request) {
   expect_each_item_once(request, division)
   expect_true_figures(request, division)
   expect_moved_is_exact(request, division)
+  expect_none_made_way_for_its_equal(request, division)
 
   groups = division.groups.map(group => group.items)
   expect is_permitted(request, groups)
@@ -213,6 +223,20 @@ fn each_request_with_last_groups(seed: u32, group_count: Int) -> List<Request> {
 
 test "the rules hold whatever the last groups are" (seed: u32, group_count: GroupCount) {
   for request in each_request_with_last_groups(seed, group_count) { expect_rules_hold(request) }
+}
+
+test "a division that's handed back as the last groups is returned again" (
+  seed: u32,
+  group_count: GroupCount,
+) {
+  for request in each_request_with_last_groups(seed, group_count).filter(can_be_met) {
+    first = answer(request)
+    items = List.filled_by(request.items.size, at => {
+      Item { ..request.items[at], last_group: first.group_of[at] }
+    })
+
+    expect answer(Request { ..request, items }) == Division { ..first, moved: [] }
+  }
 }
 
 test "a last group that's gone, or a pinned item's, changes no item's group" (
