@@ -15,6 +15,7 @@ import ./layout {
 }
 import ./proofs/sums
 import ./quota { Quota, can_even_out, counts_are_within_one }
+import ./rebalance
 import ./weightless
 
 // The result lists every group, so a mistaken count could use up the caller's memory. More groups
@@ -244,6 +245,7 @@ fn settled_layout(items: [Item], group_count: Int, method: Method, equal_counts:
 
   var layout = first_layout(items, group_count, method, equal_counts)
   spec first = layout
+  if any_has_a_home(items, group_count) { rebalance.narrow_gaps(edit layout, equal_counts) }
   improve.settle(edit layout, equal_counts)
   if any_has_a_home(items, group_count) {
     equals.send_home(edit layout, items.map(item => home_of(item, group_count)))

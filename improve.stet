@@ -140,7 +140,7 @@ fn comb(edit layout: Layout) -> Bool {
 }
 
 // Moves a free item if that's permitted, and brings the two groups closer together.
-fn try_move(edit layout: Layout, at: Int, to: Int, equal_counts: Bool) -> Bool {
+pub fn try_move(edit layout: Layout, at: Int, to: Int, equal_counts: Bool) -> Bool {
   proved require 0 <= at < layout.free.size and 0 <= to < layout.tallies.size
   proved require not equal_counts or counts_are_within_one(layout.tallies)
   claim have_same_items(layout, old layout)
@@ -161,7 +161,7 @@ fn try_move(edit layout: Layout, at: Int, to: Int, equal_counts: Bool) -> Bool {
 }
 
 // Swaps two free items if the first is the heavier, and that brings their groups closer together.
-fn try_swap(edit layout: Layout, heavy: Int, light: Int) -> Bool {
+pub fn try_swap(edit layout: Layout, heavy: Int, light: Int) -> Bool {
   proved require 0 <= heavy < layout.free.size and 0 <= light < layout.free.size
   claim have_same_items(layout, old layout)
   claim if counts_are_within_one(old layout.tallies) { counts_are_within_one(layout.tallies) }

@@ -1,0 +1,152 @@
+// Evens out a layout while moving few items. The final pass makes any move or swap that helps at
+// all, which shuffles many. This pass comes first, and makes those that help most, so that little
+// is left for the final one to do.
+//
+// It only ever proposes an exchange. `try_move` and `try_swap` decide whether it's made.
+
+import ./improve { try_move, try_swap }
+import ./layout { Layout, have_same_items }
+
+// A round usually halves the larger gaps, or better. The final pass finishes whatever is left after
+// this many, so the limit only stops a slow approach from taking too long.
+const round_limit = 64
+
+// A free item. `at` is its position in `layout.free`.
+data Member { weight: Int, at: Int }
+
+// A swap, or a move if nothing is taken in return.
+data Exchange { given: Member, taken: Member? }
+
+// Two groups, and their free items from the lightest to the heaviest.
+type Pair { giver: Int, taker: Int, gives: [Member], takes: [Member] }
+
+pub fn narrow_gaps(edit layout: Layout, equal_counts: Bool) {
+  layout.sort_free()
+  for _ in 0..round_limit {
+    if not pair_off(edit layout, equal_counts) { return }
+  }
+}
+
+// Pairs the heaviest group with the lightest, the next with the next, and so on, and brings each
+// pair closer together. Returns whether anything changed.
+fn pair_off(edit layout: Layout, equal_counts: Bool) -> Bool {
+  members = members_by_group(layout)
+  loads = layout.tallies.map(tally => tally.load)
+  var order = List.filled_by(loads.size, group => group)
+  order.sort_by_int(group => loads[group])
+
+  var light = 0, heavy = order.size - 1, widest = 0
+  while light < heavy {
+    (giver, taker) = (order[heavy], order[light])
+    gap = loads[giver] - loads[taker]
+
+    // Work on a small gap would be undone when those groups take their share of a large one.
+    if gap <= widest / 2 { break }
+
+    pair = Pair { giver, taker, gives: members[giver], takes: members[taker] }
+    middle = loads[order[light + (heavy - light) / 2]]
+    if pass_in_bulk(edit layout, pair, equal_counts) or pass_once(edit layout, pair, equal_counts) {
+      widest = max(widest, gap)
+      light += 1
+      heavy -= 1
+    } else if loads[giver] - middle >= middle - loads[taker] {
+      // The group that's farther out is likelier to be stuck, as with one huge item.
+      heavy -= 1
+    } else {
+      light += 1
+    }
+  }
+
+  widest > 0
+}
+
+// The layout has to be sorted, for each group's items to be in order.
+fn members_by_group(layout: Layout) -> List<List<Member>> {
+  var members = List.filled(layout.tallies.size, List<Member>())
+  for at, placed in reverse layout.free {
+    members[placed.group].push(Member { weight: placed.weight, at })
+  }
+
+  members
+}
+
+// Passes on the giver's heaviest items, for as long as that leaves it the heavier group. If they
+// can't just be moved, it takes the lightest items in return. Returns whether any were passed on.
+fn pass_in_bulk(edit layout: Layout, pair: Pair, equal_counts: Bool) -> Bool {
+  light_enough = pair.gives.partition_point(given => given.weight < pair.gap(layout))
+  var takes = pair.takes, changed = false
+  for given in reverse pair.gives[..light_enough] {
+    var exchange = Exchange { given, taken: none }
+    if not pair.allows_a_move(layout, equal_counts) {
+      exchange.taken = takes.first() else break
+      takes = takes[1..]
+    }
+
+    if exchange.amount() > pair.gap(layout) / 2 { break }
+    if not try_exchange(edit layout, exchange, pair.taker, equal_counts) { break }
+    changed = true
+  }
+
+  changed
+}
+
+// Makes the one move or swap that brings the pair closest together, or returns false if none helps.
+fn pass_once(edit layout: Layout, pair: Pair, equal_counts: Bool) -> Bool {
+  gap = pair.gap(layout)
+  var best: Exchange? = none
+  if pair.allows_a_move(layout, equal_counts) {
+    for given in nearest(pair.gives, 0, gap / 2) {
+      best = better(best, Exchange { given, taken: none }, gap)
+    }
+  }
+
+  // A group that finds no exchange can be paired many times, so only the shorter list is walked.
+  if pair.gives.size <= pair.takes.size {
+    for given in pair.gives {
+      for taken in nearest(pair.takes, given.weight, -(gap / 2)) {
+        best = better(best, Exchange { given, taken }, gap)
+      }
+    }
+  } else {
+    for taken in pair.takes {
+      for given in nearest(pair.gives, taken.weight, gap / 2) {
+        best = better(best, Exchange { given, taken }, gap)
+      }
+    }
+  }
+
+  best is some(exchange) and try_exchange(edit layout, exchange, pair.taker, equal_counts)
+}
+
+// Returns the members on either side of `weight + offset`.
+fn nearest(members: [Member], weight: Int, offset: Int) -> [Member] {
+  above = members.partition_point(member => member.weight - weight < offset)
+  members[max(above - 1, 0)..min(above + 1, members.size)]
+}
+
+fn better(best: Exchange?, other: Exchange, gap: Int) -> Exchange? {
+  if other.gain(gap) > (best?.gain(gap) else 0) { other } else { best }
+}
+
+// Returns the load that passes from the giver to the taker.
+fn Exchange.amount(self) -> Int { @given.weight - (@taken?.weight else 0) }
+
+// Returns how much lighter the heavier of the two groups would be, or 0 if it wouldn't.
+fn Exchange.gain(self, gap: Int) -> Int {
+  if 0 < @amount() < gap { min(@amount(), gap - @amount()) } else { 0 }
+}
+
+fn Pair.gap(self, layout: Layout) -> Int {
+  layout.tallies[@giver].load - layout.tallies[@taker].load
+}
+
+fn Pair.allows_a_move(self, layout: Layout, equal_counts: Bool) -> Bool {
+  not equal_counts or layout.tallies[@giver].count > layout.tallies[@taker].count
+}
+
+fn try_exchange(edit layout: Layout, exchange: Exchange, taker: Int, equal_counts: Bool) -> Bool {
+  match exchange.taken {
+    some(taken) => try_swap(edit layout, exchange.given.at, taken.at)
+    none => try_move(edit layout, exchange.given.at, taker, equal_counts)
+  }
+}

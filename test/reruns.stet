@@ -1,0 +1,92 @@
+// Measures how many tests change machine when a suite is divided again after a small change. It
+// prints the medians that README.md gives, and fails if one is over its limit. It takes the number
+// of suites as an optional argument.
+
+import evenload { Division, Item, Method, divide }
+import random
+
+const suite_size = 400
+const machine_count = 8
+
+table Change      | most_moved: Int {
+  test_added      | 45
+  test_removed    | 45
+  times_changed   | 60
+  fiftieth_change | 60
+  machine_added   | 120
+  machine_removed | 120
+}
+
+data Options { method: Method, equal_counts: Bool }
+
+fn run(items: [Item], machines: Int, options: Options) -> Division {
+  divide(items, machines, options.method, options.equal_counts)
+}
+
+// Timed like the demo's tests, in milliseconds.
+fn draw_test(edit rng: random.Rng) -> Item {
+  Item { weight: 500 + (rng.below(240_000) >> rng.below(7)) }
+}
+
+fn remember(edit items: List<Item>, division: Division) {
+  for at, group in division.group_of { items[at].last_group = group }
+}
+
+// Changes every time by up to 2%.
+fn change_times(edit items: List<Item>, edit rng: random.Rng) {
+  for edit item in items {
+    most = item.weight / 50
+    item.weight += rng.below(2 * most + 1) - most
+  }
+}
+
+// Divides a drawn suite, makes the change, and divides it again.
+fn rerun(seed: Int, change: Change, options: Options) -> Division {
+  var rng = random.new(seed), machines = machine_count
+  var items = List.filled_by(suite_size, _ => draw_test(edit rng))
+  remember(edit items, run(items, machines, options))
+  match change {
+    :test_added => items.push(draw_test(edit rng))
+    :test_removed => _ = items.remove(rng.below(suite_size))
+    :times_changed => change_times(edit items, edit rng)
+    :fiftieth_change => {
+      for _ in 1..50 {
+        change_times(edit items, edit rng)
+        remember(edit items, run(items, machines, options))
+      }
+
+      change_times(edit items, edit rng)
+    }
+    :machine_added => machines += 1
+    :machine_removed => machines -= 1
+  }
+
+  run(items, machines, options)
+}
+
+fn gap_as_percent_of_share(division: Division) -> F64 {
+  share = F64(division.groups.sum(group => group.load)) / F64(division.groups.size)
+  100.0 * F64(division.gap) / share
+}
+
+fn main() {
+  suite_count = match Env.args() {
+    [count] => count.to_int() else panic("the argument is a number of suites")
+    else => 101
+  }
+
+  for change in Change.all {
+    for method in Method.all {
+      for equal_counts in [false, true] {
+        options = Options { method, equal_counts }
+        reruns = List.filled_by(suite_count, seed => rerun(seed, change, options))
+        moved = reruns.map(division => division.moved.size).sorted()[suite_count / 2]
+        gap = reruns.map(gap_as_percent_of_share).sorted_by(percent => percent)[suite_count / 2]
+        label = "{change}, {method}, {if equal_counts { "equal" } else { "any" }} counts:"
+        Console.print("{label.pad_end(48)}{moved} moved, gap {gap.to_fixed(4)}%")
+        if moved > change.most_moved { panic("too many tests moved") }
+        if gap >= 0.1 { panic("the gap is too large") }
+      }
+    }
+  }
+}
