@@ -1,7 +1,7 @@
 // Divides far more items than the other tests do, checks the rules and prints the times. It takes
 // the number of items as an optional argument.
 
-import evenload { Division, Item, Method, divide }
+import evenload { Division, Item, Method, Problem, divide }
 import random
 
 type Shape =
@@ -55,7 +55,19 @@ fn crowds_weightless_items(items: [Item], division: Division) -> Bool {
   counts = division.groups.map(group => group.items.count(at => items[at].weight == 0))
   fewest = counts.min() else panic("there is a group")
   for at, item in items {
-    if item == Item { weight: 0 } and counts[division.group_of[at]] > fewest + 1 { return true }
+    is_shared_out = item.weight == 0 and item.pin is none
+    if is_shared_out and counts[division.group_of[at]] > fewest + 1 { return true }
+  }
+
+  false
+}
+
+fn made_way_for_an_equal(items: [Item], division: Division) -> Bool {
+  left = Set.of(division.moved.map(at => items[at]).filter(item => item.pin is none))
+  for at, item in items {
+    group = division.group_of[at]
+    came_in = item.pin is none and item.last_group != group
+    if came_in and left.has(Item { weight: item.weight, last_group: group }) { return true }
   }
 
   false
@@ -74,29 +86,56 @@ fn check(items: [Item], division: Division, equal_counts: Bool) {
   if equal_counts and sizes[sizes.size - 1] - sizes[0] > 1 { panic("the counts aren't equal") }
   if could_narrow_the_gap(items, division, equal_counts) { panic("an exchange was missed") }
   if not equal_counts and crowds_weightless_items(items, division) { panic("zeros piled up") }
+  if made_way_for_an_equal(items, division) { panic("an item made way for its equal") }
 }
 
-fn main() {
-  item_count = match Env.args() {
-    [count] => count.to_int() else panic("the argument is a number of items")
-    else => 100_003
+// Divides the items with and without equal counts, checks both, and returns two columns of a line.
+fn measure(items: [Item], group_count: Int, method: Method) -> Text {
+  var columns = ""
+  for equal_counts in [false, true] {
+    start = Clock.monotonic()
+    division = divide(items, group_count, method, equal_counts)
+    columns.add("{(Clock.monotonic() - start).ms()} ms, gap {division.gap}".pad_end(28))
+    check(items, division, equal_counts)
   }
 
+  columns
+}
+
+fn all_in_one_group(items: [Item]) -> List<Item> {
+  items.map(item => Item { ..item, last_group: 0 })
+}
+
+fn measure_each_shape(item_count: Int, columns: fn([Item], Int) -> Text fails Problem) {
   var rng = random.new(1)
   for shape in Shape.all {
     for group_count in [8, 1000, item_count * 3 / 10] {
       items = List.filled_by(item_count, at => make_item(shape, at, group_count, edit rng))
-      var line = "{shape}, {group_count} groups:".pad_end(34)
-      for method in Method.all {
-        for equal_counts in [false, true] {
-          start = Clock.monotonic()
-          division = divide(items, group_count, method, equal_counts)
-          line.add("{(Clock.monotonic() - start).ms()} ms, gap {division.gap}".pad_end(28))
-          check(items, division, equal_counts)
-        }
-      }
-
-      Console.print(line)
+      Console.print("{shape}, {group_count} groups:".pad_end(34) + columns(items, group_count))
     }
   }
+}
+
+fn main() {
+  item_count: Int? = match Env.args() {
+    [count] => count.to_int() else panic("the argument is a number of items")
+    else => none
+  }
+
+  Console.print("With no last groups, by each method:")
+  measure_each_shape(item_count else 100_003, (items, group_count) => {
+    Method.all.map(method => measure(items, group_count, method)).join("")
+  })
+
+  Console.print("\nAll last in one group, and then scattered:")
+  var rng = random.new(2)
+  measure_each_shape(item_count else 20_003, (items, group_count) => {
+    scattered = items.map(item => Item { ..item, last_group: rng.below(group_count + 1) })
+    measure(all_in_one_group(items), group_count, :differencing)
+      + measure(scattered, group_count, :greedy)
+  })
+
+  Console.print("\nA million items in 8 groups, all last in one:")
+  million = List.filled_by(1_000_000, at => make_item(:uniform, at, 8, edit rng))
+  Console.print(measure(all_in_one_group(million), 8, :differencing))
 }

@@ -88,9 +88,9 @@ fn after_move(groups: [List<Int>], item: Int, from: Int, to: Int) -> List<List<I
   changed
 }
 
-// Makes every single move and swap, and expects that none which is permitted narrows the gap
+// Makes every single move and swap, and returns whether one that's permitted narrows the gap
 // between its two groups, or between the heaviest and the lightest.
-fn expect_no_exchange_helps(request: Request, groups: [List<Int>]) {
+fn could_be_improved(request: Request, groups: [List<Int>]) -> Bool {
   before = loads_of(request, groups)
   for from, giver in groups {
     for to, taker in groups {
@@ -99,12 +99,29 @@ fn expect_no_exchange_helps(request: Request, groups: [List<Int>]) {
         for changed in taker.map(other => after_move(moved, other, to, from)) + [moved] {
           if not is_permitted(request, changed) { continue }
           after = loads_of(request, changed)
-          expect (after[from] - after[to]).abs() >= (before[from] - before[to]).abs()
-          expect spread(after) >= spread(before)
+          if (after[from] - after[to]).abs() < (before[from] - before[to]).abs() { return true }
+          if spread(after) < spread(before) { return true }
         }
       }
     }
   }
+
+  false
+}
+
+// Whether every item has a last group, and leaving them all there would keep the promises.
+fn could_all_stay(request: Request) -> Bool {
+  var groups = List.filled(request.group_count, List<Int>())
+  for at, item in request.items {
+    edit group = groups.get(item.last_group else return false) else return false
+    group.push(at)
+  }
+
+  counts = groups.map(group => group.count(at => request.items[at].weight == 0))
+  given = request.items.filter(is_shared_out).filter_map(item => item.last_group)
+  is_permitted(request, groups)
+    and not could_be_improved(request, groups)
+    and (request.equal_counts or can_share_evenly(counts, given, 0))
 }
 
 fn answer(request: Request) -> Division {
@@ -125,7 +142,8 @@ fn expect_rules_hold(request: Request) {
 
   groups = division.groups.map(group => group.items)
   expect is_permitted(request, groups)
-  expect_no_exchange_helps(request, groups)
+  expect not could_be_improved(request, groups)
+  if could_all_stay(request) { expect division.moved == [] }
 }
 
 type GroupCount = Int where 1 <= it <= 6
@@ -236,6 +254,18 @@ test "a division that's handed back as the last groups is returned again" (
     })
 
     expect answer(Request { ..request, items }) == Division { ..first, moved: [] }
+  }
+}
+
+// Each weight is 0, 1 or 3, and each last group is one of three, of which the third may be gone.
+test "the rules hold for every request of four small items with last groups" {
+  (group_count, method, equal_counts) = (each(2, 3), each(Method.all), each(false, true))
+  choices =
+    [0, 1, 3].flat_map(weight => List.filled_by(3, last_group => Item { weight, last_group }))
+  n = choices.size
+  for code in 0..n.pow(4) {
+    items = List.filled_by(4, digit => choices[code / n.pow(digit) % n])
+    expect_rules_hold(Request { items, group_count, method, equal_counts })
   }
 }
 
