@@ -193,10 +193,6 @@ fn home_of(item: Item, group_count: Int) -> Int? {
   if item.pin is none and group < group_count { group } else { none }
 }
 
-fn any_has_a_home(items: [Item], group_count: Int) -> Bool {
-  items.any(item => home_of(item, group_count) is not none)
-}
-
 // Divides the other items as a list of their own, and then shares out the unpinned weightless ones.
 // It never really fails, since only equal counts can be refused here.
 fn with_weightless_last(items: [Item], group_count: Int, method: Method) -> Layout fails Problem {
@@ -243,11 +239,12 @@ fn settled_layout(items: [Item], group_count: Int, method: Method, equal_counts:
   claim never panics
   claim terminates
 
-  var layout = first_layout(items, group_count, method, equal_counts)
+  has_homes = items.any(item => home_of(item, group_count) is not none)
+  var layout = first_layout(items, group_count, method, equal_counts, has_homes)
   spec first = layout
-  if any_has_a_home(items, group_count) { rebalance.narrow_gaps(edit layout, equal_counts) }
+  if has_homes { rebalance.narrow_gaps(edit layout, equal_counts) }
   improve.settle(edit layout, equal_counts)
-  if any_has_a_home(items, group_count) {
+  if has_homes {
     equals.send_home(edit layout, items.map(item => home_of(item, group_count)))
   }
 
@@ -256,8 +253,13 @@ fn settled_layout(items: [Item], group_count: Int, method: Method, equal_counts:
 }
 
 // Places the pinned items, then those that can stay, and then the others where the method chooses.
-fn first_layout(items: [Item], group_count: Int, method: Method, equal_counts: Bool) -> Layout
-    fails Problem {
+fn first_layout(
+  items: [Item],
+  group_count: Int,
+  method: Method,
+  equal_counts: Bool,
+  has_homes: Bool,
+) -> Layout fails Problem {
   proved require can_be_divided(items, group_count)
   claim equal_counts or succeeds
   claim if fails problem {
@@ -276,9 +278,7 @@ fn first_layout(items: [Item], group_count: Int, method: Method, equal_counts: B
     fail :pins_prevent_equal_counts
   }
 
-  if any_has_a_home(items, group_count) {
-    free = place_staying(edit layout, free, items, equal_counts)
-  }
+  if has_homes { free = place_staying(edit layout, free, items, equal_counts) }
 
   free.sort_by_int(item => -items[item].weight)
   weights = free.map(item => items[item].weight)
