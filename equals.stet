@@ -6,13 +6,46 @@ import ./layout { Layout, have_same_items }
 // A weight and a group.
 type Place = (Int, Int)
 
+spec fn listed(visitors: Map<Place, List<Int>>, place: Place) -> [Int] {
+  if visitors.get(place) is some(positions) { positions } else { [] }
+}
+
+spec fn total_size(visitors: Map<Place, List<Int>>) -> Int {
+  claim result >= 0
+
+  visitors.values().sum(positions => positions.size)
+}
+
+// Each position is listed under its own place.
+spec fn is_true_to(visitors: Map<Place, List<Int>>, layout: Layout) -> Bool {
+  every place: Place {
+    every at in listed(visitors, place) {
+      0 <= at < layout.free.size and place == (layout.free[at].weight, layout.free[at].group)
+    }
+  }
+}
+
 // Sends each free item back to its home if a visitor of the same weight is there, which is an item
 // that isn't at home. `homes` has an entry for each of the caller's items.
 pub fn send_home(edit layout: Layout, homes: [Int?]) {
+  proved require every placed in layout.free { 0 <= placed.item < homes.size }
+  claim have_same_items(layout, old layout) and layout.has_places_of(old layout)
+  claim never panics
+  claim terminates
+
   var visitors = find_visitors(layout, homes)
   for at in 0..layout.free.size {
+    invariant have_same_items(layout, old layout) and layout.has_places_of(old layout)
+    invariant every placed in layout.free { 0 <= placed.item < homes.size }
+    invariant is_true_to(visitors, layout)
+
     // A trade puts the visitor at this position, and it may have a home to go to as well.
     loop {
+      invariant have_same_items(layout, old layout) and layout.has_places_of(old layout)
+      invariant every placed in layout.free { 0 <= placed.item < homes.size }
+      invariant is_true_to(visitors, layout)
+      decreases total_size(visitors)
+
       placed = layout.free[at]
       home = homes[placed.item] else break
       if home == placed.group { break }
@@ -24,8 +57,15 @@ pub fn send_home(edit layout: Layout, homes: [Int?]) {
 
 // Returns the visitors' positions in `layout.free`, by their place.
 fn find_visitors(layout: Layout, homes: [Int?]) -> Map<Place, List<Int>> {
+  proved require every placed in layout.free { 0 <= placed.item < homes.size }
+  claim is_true_to(result, layout)
+  claim never panics
+
   var visitors = Map<Place, List<Int>>()
   for at, placed in layout.free {
+    invariant is_true_to(visitors, layout)
+    invariant visitors.size <= at and every _, positions in visitors { positions.size <= at }
+
     if not is_at_home(layout, at, homes) {
       visitors.get_or_insert((placed.weight, placed.group), []).push(at)
     }
@@ -35,6 +75,16 @@ fn find_visitors(layout: Layout, homes: [Int?]) -> Map<Place, List<Int>> {
 }
 
 fn pop_visitor(edit visitors: Map<Place, List<Int>>, place: Place) -> Int? {
+  claim total_size(visitors) == total_size(old visitors) - Int(result is not none)
+  claim every other: Place {
+    other == place or listed(visitors, other) == listed(old visitors, other)
+  }
+
+  claim match result {
+    some(at) => listed(old visitors, place) == listed(visitors, place) + [at]
+    none => listed(old visitors, place).is_empty() and listed(visitors, place).is_empty()
+  }
+
   edit positions = visitors.get(place) else return none
   positions.pop()
 }

@@ -2,7 +2,7 @@
 
 pub module
 
-part promises, proofs/evenload, proofs/others
+part promises, proofs/evenload, proofs/homes, proofs/others
 
 import ./choice { counts_after, is_placeable, places_each }
 import ./differencing
@@ -14,7 +14,7 @@ import ./layout {
   total_load, without_groups,
 }
 import ./proofs/sums
-import ./quota { Quota, can_even_out, counts_are_within_one }
+import ./quota { Quota, are_groups, can_even_out, counts_are_within_one, refusals, times_named }
 import ./rebalance
 import ./weightless
 
@@ -244,8 +244,11 @@ fn settled_layout(items: [Item], group_count: Int, method: Method, equal_counts:
   spec first = layout
   if has_homes { rebalance.narrow_gaps(edit layout, equal_counts) }
   improve.settle(edit layout, equal_counts)
+  spec settled = layout
   if has_homes {
+    proof still_holds(first, layout, items)
     equals.send_home(edit layout, items.map(item => home_of(item, group_count)))
+    proof trades_unsettle_nothing(settled, layout, equal_counts)
   }
 
   proof still_holds(first, layout, items)
@@ -280,14 +283,19 @@ fn first_layout(
 
   if has_homes { free = place_staying(edit layout, free, items, equal_counts) }
 
+  spec unsorted = free
+  prove holds_all_but(layout, free, items)
   free.sort_by_int(item => -items[item].weight)
+  proof in_any_order(layout, unsorted, free, items)
   weights = free.map(item => items[item].weight)
   groups = match method {
     :greedy => greedy.choose_groups(weights, layout.tallies, equal_counts)
     :differencing => differencing.choose_groups(weights, layout.tallies, equal_counts)
   }
 
+  spec started = layout
   place_free(edit layout, free, weights, groups)
+  proof holds_the_rest(started, layout, free, items)
   layout
 }
 
@@ -315,18 +323,51 @@ fn place_pinned(edit layout: Layout, items: [Item]) -> List<Int> {
 // Puts the free items in their homes, and returns the positions of those that have none. With equal
 // counts, it also returns those that there's no room for.
 fn place_staying(edit layout: Layout, free: [Int], items: [Item], equal_counts: Bool) -> List<Int> {
+  proved require holds_pinned(layout, free, items, items.size)
+  proved require can_be_divided(items, layout.tallies.size)
+  proved require not equal_counts or can_even_out(free.size, layout.tallies)
+  claim layout.tallies.size == old layout.tallies.size and holds_all_but(layout, result, items)
+  claim not equal_counts or can_even_out(result.size, layout.tallies)
+  claim never panics
+
   var homes = free.map(item => home_of(items[item], layout.tallies.size))
   if equal_counts {
     var quota = Quota.for_adding(free.size, layout.tallies) else panic("the pins were checked")
     var counts = layout.tallies.map(tally => tally.count)
     homes = quota.admit_each(homes, edit counts)
+    prove quota.has_places(refusals(homes), counts)
+    proof admitted_even_out(quota, homes, counts, layout.tallies)
   }
+
+  place_in_homes(edit layout, free, homes, items)
+}
+
+fn place_in_homes(edit layout: Layout, free: [Int], homes: [Int?], items: [Item]) -> List<Int> {
+  proved require holds_all_but(layout, free, items) and can_be_divided(items, layout.tallies.size)
+  proved require homes.size == free.size and are_groups(homes, layout.tallies.size)
+  claim holds_all_but(layout, result, items) and result.size == refusals(homes)
+  claim has_counted(layout.tallies, homes, old layout.tallies)
+  claim never panics
 
   var homeless = List<Int>()
   for at, item in free {
+    invariant holds_all_but(layout, homeless + free[at..], items)
+    invariant homeless.size == refusals(homes[..at])
+    invariant has_counted(layout.tallies, homes[..at], old layout.tallies)
+
+    spec before = layout
+    prove free[at..] == [item] + free[at + 1..]
     match homes[at] {
-      some(group) => layout.place(Placed { item, weight: items[item].weight, group })
-      none => homeless.push(item)
+      some(group) => {
+        proof has_room_for(layout, homeless, item, free[at + 1..], items)
+        placed = Placed { item, weight: items[item].weight, group }
+        layout.place(placed)
+        proof holds_one_more(before, layout, placed, homeless, free[at + 1..], items)
+      }
+      none => {
+        prove (homeless + [item]) + free[at + 1..] == homeless + free[at..]
+        homeless.push(item)
+      }
     }
   }
 
@@ -339,9 +380,12 @@ fn place_free(edit layout: Layout, free: [Int], weights: [Int], groups: [Int]) {
   proved require is_placeable(weights, layout.tallies, false)
   proved require places_each(groups, weights, layout.tallies)
   claim layout.pinned == old layout.pinned and layout.tallies.size == old layout.tallies.size
-  claim layout.free.size == free.size
+  claim layout.free.size == old layout.free.size + free.size
+  claim layout.free[..old layout.free.size] == old layout.free
   claim layout.tallies.map(tally => tally.count) == counts_after(groups, old layout.tallies)
-  claim every at, placed in layout.free { placed.item == free[at] and placed.weight == weights[at] }
+  claim every at, placed in layout.free[old layout.free.size..] {
+    placed.item == free[at] and placed.weight == weights[at]
+  }
 
   for at, item in free {
     invariant total_load(layout.tallies) == total_load(old layout.tallies) + weights[..at].sum()
@@ -367,6 +411,7 @@ fn describe(placements: [Placed], tallies: [Tally], items: [Item], total: Int) -
   var moved = List<Int>()
   for at, placed in placements {
     invariant groups.size == tallies.size
+    invariant moved == moved_among(placements.map(placed => placed.group), items, at)
     invariant every g, group in groups {
       group.load == tallies[g].load and group.items == members(placements[..at], g)
     }

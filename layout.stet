@@ -108,12 +108,23 @@ pub fn Layout.move(edit self, at: Int, to: Int) {
 // Exchanges the free items at two positions, which weigh the same. Each position keeps its group.
 pub fn Layout.trade_places(edit self, a: Int, b: Int) {
   proved require 0 <= a < @free.size and 0 <= b < @free.size and @free[a].weight == @free[b].weight
-  claim have_same_items(self, old self) and @tallies == old @tallies
+  claim have_same_items(self, old self) and @has_places_of(old self)
   claim never panics
 
   item = @free[a].item
   @free[a].item = @free[b].item
   @free[b].item = item
+  prove without_groups(@free)
+    == without_groups(old @free)
+      .with_item_at(a, without_groups(old @free)[b])
+      .with_item_at(b, without_groups(old @free)[a])
+}
+
+// Whether the two layouts have the same weight in the same group at each position.
+pub spec fn Layout.has_places_of(self, other: Layout) -> Bool {
+  @tallies == other.tallies and @free.size == other.free.size and every at, placed in @free {
+    placed.weight == other.free[at].weight and placed.group == other.free[at].group
+  }
 }
 
 // For a layout of just some of the caller's items, gives each its position in the whole list.

@@ -85,9 +85,12 @@ pub spec fn keeps_pins(division: Division, items: [Item]) -> Bool {
 
 // `moved` has the items that aren't in their last group and no others, in rising order.
 pub spec fn lists_what_moved(division: Division, items: [Item]) -> Bool {
-  division.moved == range_list(0, items.size).filter(at => {
-    items.get(at)?.last_group is some(last) and division.group_of.get(at) != last
-  })
+  division.moved == moved_among(division.group_of, items, items.size)
+}
+
+pub spec fn moved_among(group_of: [Int], items: [Item], count: Int) -> [Int] {
+  range_list(0, count)
+    .filter(at => items.get(at)?.last_group is some(last) and group_of.get(at) != last)
 }
 
 pub spec fn has_sizes_within_one(division: Division) -> Bool {

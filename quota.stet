@@ -6,7 +6,7 @@ import ./layout { Tally, total_count }
 
 // Every group gets `share` items, and `spare` more groups may still go one over that.
 pub type Quota { pub readonly share: Int, pub readonly spare: Int }
-  claim @spare >= 0
+  claim @spare >= 0 and @share <= Size.max_items()
 
 // Whether no group is more than one over an even share, and no more are over it than have to be.
 pub spec fn can_even_out(added: Int, start: [Tally]) -> Bool {
@@ -20,11 +20,21 @@ pub spec fn Quota.has_room(self, count: Int) -> Bool {
   count < @share or (count == @share and @spare > 0)
 }
 
-// Whether groups with these counts have exactly `left` places under the quota.
+// How many items it would take to bring every group up to `share`.
+pub spec fn shortfall(share: Int, counts: [Int]) -> Int {
+  counts.sum(count => max(share - count, 0))
+}
+
+// Whether groups with these counts have exactly `left` places under the quota, and that's too few
+// for a larger share.
+pub spec fn Quota.is_for(self, left: Int, counts: [Int]) -> Bool {
+  0 <= @spare < counts.count(count => count <= @share)
+    and shortfall(@share, counts) + @spare == left
+}
+
+// The same, and no group is over the quota.
 pub spec fn Quota.has_places(self, left: Int, counts: [Int]) -> Bool {
-  (every count in counts { count <= @share + 1 })
-    and 0 <= @spare <= counts.count(count => count <= @share)
-    and counts.sum(count => max(@share - count, 0)) + @spare == left
+  (every count in counts { count <= @share + 1 }) and @is_for(left, counts)
 }
 
 // Returns the quota for adding `added` items to groups that hold `start`, or none if they're too
@@ -47,8 +57,19 @@ pub fn Quota.for_adding(added: Int, start: [Tally]) -> Quota? {
 // Returns the quota for dealing `added` items, each to a group that has the fewest. A group that's
 // over the quota already gets none.
 pub fn Quota.for_dealing(added: Int, counts: [Int]) -> Quota {
+  proved require counts.size >= 1 and added >= 0
+  proved require every count in counts { 0 <= count <= Size.max_items() - added }
+  claim result.is_for(added, counts)
+  claim never panics
+  claim terminates
+
   var share = 0, spare = added
   loop {
+    invariant spare >= 0 and shortfall(share, counts) + spare == added
+    invariant 0 <= share <= counts[0] + added
+    decreases counts[0] + added - share
+
+    proof raises_the_share(share, counts)
     open = counts.count(count => count <= share)
     if open > spare { return Quota { share, spare } }
     share += 1
@@ -72,12 +93,48 @@ pub fn Quota.admit(edit self, count: Int) -> Bool {
   true
 }
 
+pub spec fn are_groups(wanted: [Int?], group_count: Int) -> Bool {
+  every wish in wanted {
+    if wish is some(group) { 0 <= group < group_count }
+  }
+}
+
+pub spec fn times_named(groups: [Int?], g: Int) -> Int { groups.count(group => group == g) }
+
+pub spec fn refusals(admitted: [Int?]) -> Int { admitted.count(group => group is none) }
+
+// Each item got the group that it wanted or none, and took no group more than one over the share.
+pub spec fn has_admitted(
+  admitted: [Int?],
+  wanted: [Int?],
+  counts: [Int],
+  start: [Int],
+  share: Int,
+) -> Bool {
+  admitted.size == wanted.size
+    and counts.size == start.size
+    and (every at, group in admitted { group is none or group == wanted[at] })
+    and every g, count in counts {
+      count == start[g] + times_named(admitted, g) and (count == start[g] or count <= share + 1)
+    }
+}
+
 // Goes down a list of items, each of which may want a group, and admits each that there's room for.
 // Returns the groups that they were admitted to. `counts` is kept up to date with them.
 pub fn Quota.admit_each(edit self, wanted: [Int?], edit counts: List<Int>) -> List<Int?> {
+  proved require @is_for(wanted.size, counts) and are_groups(wanted, counts.size)
+  claim @share == old @share and has_admitted(result, wanted, counts, old counts, @share)
+  claim @is_for(refusals(result), counts)
+  claim never panics
+
   var admitted = List<Int?>()
-  for wish in wanted {
+  for at, wish in wanted {
+    invariant @share == old @share
+    invariant has_admitted(admitted, wanted[..at], counts, old counts, @share)
+    invariant @is_for(wanted.size - at + refusals(admitted), counts)
+
     if wish is some(group) and @admit(counts[group]) {
+      proof takes_a_place(@share, counts, group)
       counts[group] += 1
       admitted.push(group)
     } else {

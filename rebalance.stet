@@ -6,6 +6,7 @@
 
 import ./improve { try_move, try_swap }
 import ./layout { Layout, have_same_items }
+import ./quota { counts_are_within_one }
 
 // A round usually halves the larger gaps, or better. The final pass finishes whatever is left after
 // this many, so the limit only stops a slow approach from taking too long.
@@ -20,9 +21,34 @@ data Exchange { given: Member, taken: Member? }
 // Two groups, and their free items from the lightest to the heaviest.
 type Pair { giver: Int, taker: Int, gives: [Member], takes: [Member] }
 
+// The layout has the same items as `before`, and keeps any equal counts.
+pub spec fn only_improves(layout: Layout, before: Layout, equal_counts: Bool) -> Bool {
+  have_same_items(layout, before) and (not equal_counts or counts_are_within_one(layout.tallies))
+}
+
+spec fn Member.is_in(self, layout: Layout) -> Bool { 0 <= @at < layout.free.size and @weight >= 0 }
+
+spec fn Exchange.is_in(self, layout: Layout) -> Bool {
+  @given.is_in(layout) and if @taken is some(taken) { taken.is_in(layout) }
+}
+
+spec fn Pair.is_in(self, layout: Layout) -> Bool {
+  0 <= @giver < layout.tallies.size
+    and 0 <= @taker < layout.tallies.size
+    and (every given in @gives { given.is_in(layout) })
+    and every taken in @takes { taken.is_in(layout) }
+}
+
 pub fn narrow_gaps(edit layout: Layout, equal_counts: Bool) {
+  proved require not equal_counts or counts_are_within_one(layout.tallies)
+  claim only_improves(layout, old layout, equal_counts)
+  claim never panics
+  claim terminates
+
   layout.sort_free()
   for _ in 0..round_limit {
+    invariant only_improves(layout, old layout, equal_counts)
+
     if not pair_off(edit layout, equal_counts) { return }
   }
 }
@@ -30,6 +56,10 @@ pub fn narrow_gaps(edit layout: Layout, equal_counts: Bool) {
 // Pairs the heaviest group with the lightest, the next with the next, and so on, and brings each
 // pair closer together. Returns whether anything changed.
 fn pair_off(edit layout: Layout, equal_counts: Bool) -> Bool {
+  proved require not equal_counts or counts_are_within_one(layout.tallies)
+  claim only_improves(layout, old layout, equal_counts)
+  claim never panics
+
   members = members_by_group(layout)
   loads = layout.tallies.map(tally => tally.load)
   var order = List.filled_by(loads.size, group => group)
@@ -37,6 +67,11 @@ fn pair_off(edit layout: Layout, equal_counts: Bool) -> Bool {
 
   var light = 0, heavy = order.size - 1, widest = 0
   while light < heavy {
+    invariant only_improves(layout, old layout, equal_counts)
+    invariant layout.free.size == old layout.free.size
+    invariant 0 <= light and heavy < order.size
+    decreases heavy - light
+
     (giver, taker) = (order[heavy], order[light])
     gap = loads[giver] - loads[taker]
 
@@ -62,8 +97,20 @@ fn pair_off(edit layout: Layout, equal_counts: Bool) -> Bool {
 
 // The layout has to be sorted, for each group's items to be in order.
 fn members_by_group(layout: Layout) -> List<List<Member>> {
+  claim result.size == layout.tallies.size
+  claim every group in result {
+    every member in group { member.is_in(layout) }
+  }
+
+  claim never panics
+
   var members = List.filled(layout.tallies.size, List<Member>())
   for at, placed in reverse layout.free {
+    invariant members.size == layout.tallies.size
+    invariant every group in members {
+      group.size <= layout.free.size - at and every member in group { member.is_in(layout) }
+    }
+
     members[placed.group].push(Member { weight: placed.weight, at })
   }
 
@@ -73,9 +120,18 @@ fn members_by_group(layout: Layout) -> List<List<Member>> {
 // Passes on the giver's heaviest items, for as long as that leaves it the heavier group. If they
 // can't just be moved, it takes the lightest items in return. Returns whether any were passed on.
 fn pass_in_bulk(edit layout: Layout, pair: Pair, equal_counts: Bool) -> Bool {
+  proved require pair.is_in(layout)
+  proved require not equal_counts or counts_are_within_one(layout.tallies)
+  claim only_improves(layout, old layout, equal_counts)
+  claim never panics
+
   light_enough = pair.gives.partition_point(given => given.weight < pair.gap(layout))
   var takes = pair.takes, changed = false
   for given in reverse pair.gives[..light_enough] {
+    invariant only_improves(layout, old layout, equal_counts)
+    invariant layout.free.size == old layout.free.size
+    invariant every taken in takes { taken.is_in(old layout) }
+
     var exchange = Exchange { given, taken: none }
     if not pair.allows_a_move(layout, equal_counts) {
       exchange.taken = takes.first() else break
@@ -92,6 +148,11 @@ fn pass_in_bulk(edit layout: Layout, pair: Pair, equal_counts: Bool) -> Bool {
 
 // Makes the one move or swap that brings the pair closest together, or returns false if none helps.
 fn pass_once(edit layout: Layout, pair: Pair, equal_counts: Bool) -> Bool {
+  proved require pair.is_in(layout)
+  proved require not equal_counts or counts_are_within_one(layout.tallies)
+  claim only_improves(layout, old layout, equal_counts)
+  claim never panics
+
   gap = pair.gap(layout)
   var best: Exchange? = none
   if pair.allows_a_move(layout, equal_counts) {
@@ -120,6 +181,9 @@ fn pass_once(edit layout: Layout, pair: Pair, equal_counts: Bool) -> Bool {
 
 // Returns the members on either side of `weight + offset`.
 fn nearest(members: [Member], weight: Int, offset: Int) -> [Member] {
+  proved require weight >= 0 and every member in members { member.weight >= 0 }
+  claim every member in result { members.has(member) }
+
   above = members.partition_point(member => member.weight - weight < offset)
   members[max(above - 1, 0)..min(above + 1, members.size)]
 }
@@ -145,6 +209,11 @@ fn Pair.allows_a_move(self, layout: Layout, equal_counts: Bool) -> Bool {
 }
 
 fn try_exchange(edit layout: Layout, exchange: Exchange, taker: Int, equal_counts: Bool) -> Bool {
+  proved require exchange.is_in(layout) and 0 <= taker < layout.tallies.size
+  proved require not equal_counts or counts_are_within_one(layout.tallies)
+  claim only_improves(layout, old layout, equal_counts)
+  claim never panics
+
   match exchange.taken {
     some(taken) => try_swap(edit layout, exchange.given.at, taken.at)
     none => try_move(edit layout, exchange.given.at, taker, equal_counts)

@@ -4,7 +4,7 @@
 part proofs/weightless
 
 import ./layout { Layout, Placed, Tally, total_count }
-import ./quota { Quota }
+import ./quota { Quota, are_groups, refusals, shortfall, takes_a_place, times_named }
 
 // The fields are in the order that decides which group gets the next item. `others` is a tally of
 // the group's items that weigh something.
@@ -46,19 +46,27 @@ pub spec fn has_added(layout: Layout, before: Layout, items: [Int]) -> Bool {
 pub fn share_out(edit layout: Layout, items: [Int], homes: [Int?]) {
   proved require every placed in layout.free { placed.weight > 0 }
   proved require total_count(layout.tallies) + items.size <= Size.max_items()
+  proved require homes.size == items.size and are_groups(homes, layout.tallies.size)
   claim has_added(layout, old layout, items) and is_shared_evenly(layout)
   claim never panics
 
-  groups = choose_groups(homes, pinned_counts(layout), layout.tallies)
+  start = pinned_counts(layout)
+  groups = choose_groups(homes, start, layout.tallies)
   for at, item in items {
     invariant has_added(layout, old layout, items[..at])
+    invariant has_joined(layout, old layout, groups[..at])
 
     layout.place(Placed { item, weight: 0, group: groups[at] })
   }
+
+  proof is_even_in_the_layout(layout, old layout, start, groups, items)
 }
 
 // At first, the only weightless items in the layout are pinned ones.
 fn pinned_counts(layout: Layout) -> List<Int> {
+  claim result.size == layout.tallies.size
+  claim every g, count in result { count == weightless_in(layout.pinned, g) }
+  claim every g, count in result { 0 <= count <= layout.tallies[g].count }
   claim never panics
 
   var counts = List.filled(layout.tallies.size, 0)
@@ -73,6 +81,13 @@ fn pinned_counts(layout: Layout) -> List<Int> {
 
 // Returns a group for each item. `start` is how many weightless items each group holds already.
 fn choose_groups(homes: [Int?], start: [Int], tallies: [Tally]) -> List<Int> {
+  proved require start.size == tallies.size and start.size >= 1 and are_groups(homes, start.size)
+  proved require every g, count in start { 0 <= count <= tallies[g].count }
+  proved require every count in start { count <= Size.max_items() - homes.size }
+  claim result.size == homes.size and every g in result { 0 <= g < start.size }
+  claim is_even_share(result, start)
+  claim never panics
+
   var quota = Quota.for_dealing(homes.size, start), counts = copy start
   staying = quota.admit_each(homes, edit counts)
   candidates = List.filled_by(counts.size, group => Candidate {
@@ -82,14 +97,47 @@ fn choose_groups(homes: [Int?], start: [Int], tallies: [Tally]) -> List<Int> {
   })
 
   var queue = Heap.of(candidates, comes_first), groups = List<Int>()
-  for home in staying { groups.push(home else deal(edit queue)) }
+  spec var now = counts
+  for at, home in staying {
+    invariant is_heap(queue.items(), comes_first) and is_queue_for(queue.items(), now)
+    invariant groups.size == at and every g in groups { 0 <= g < start.size }
+    invariant now.size == start.size and every g, count in now {
+      count == counts[g] + groups.count_of(g) - times_named(staying[..at], g)
+    }
+
+    invariant can_deal(quota, counts, refusals(staying) - refusals(staying[..at]), now)
+
+    if home is some(group) {
+      groups.push(group)
+    } else {
+      spec left = refusals(staying) - refusals(staying[..at])
+      prove left >= 1
+      proof one_has_room(quota, counts, left, now)
+      group = deal(edit queue, proof_only(now))
+      proof deals_one(quota, counts, left, now, group)
+      spec now = now.with_item_at(group, now[group] + 1)
+      groups.push(group)
+    }
+  }
+
+  proof all_are_dealt(quota, start, counts, now, groups)
   groups
 }
 
 // Gives one more item to the group that comes first, and returns that group.
-fn deal(edit queue: Heap<Candidate>) -> Int {
+fn deal(edit queue: Heap<Candidate>, counts: ProofOnly<List<Int>>) -> Int {
+  proved require is_heap(queue.items(), comes_first) and is_queue_for(queue.items(), counts)
+  proved require any g in 0..counts.size { counts[g] <= Size.max_items() }
+  claim 0 <= result < counts.size and every count in counts { counts[result] <= count }
+  claim is_heap(queue.items(), comes_first)
+  claim is_queue_for(queue.items(), counts.with_item_at(result, counts[result] + 1))
+  claim never panics
+
   next = queue.pop(comes_first) else panic("there is at least one group")
-  queue.push(Candidate { ..next, weightless_count: next.weightless_count + 1 }, comes_first)
+  proof the_first_has_fewest((old queue).items(), next, counts)
+  served = Candidate { ..next, weightless_count: next.weightless_count + 1 }
+  proof requeues(queue.items(), next, served, counts)
+  queue.push(served, comes_first)
   next.group
 }
 

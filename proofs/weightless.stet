@@ -2,10 +2,6 @@
 
 part of weightless
 
-spec fn weightless_counts(layout: Layout) -> [Int] {
-  range_list(0, layout.tallies.size).map(g => weightless_in(layout.pinned + layout.free, g))
-}
-
 spec fn times_listed(queue: [Candidate], g: Int) -> Int {
   queue.count(waiting => waiting.group == g)
 }
@@ -31,19 +27,78 @@ proof fn requeues(rest: [Candidate], next: Candidate, served: Candidate, counts:
   prove times_listed(rest + [next], next.group) == 1
 }
 
-proof fn stays_shared_evenly(before: Layout, after: Layout, placed: Placed) {
-  spec counts = weightless_counts(before)
+// No group that's in `groups` ends up with two more than another.
+spec fn is_even_share(groups: [Int], start: [Int]) -> Bool {
+  every given in groups {
+    every g in 0..start.size {
+      (start.get(given) else 0) + groups.count_of(given) <= start[g] + groups.count_of(g) + 1
+    }
+  }
+}
 
-  require is_shared_evenly(before), placed.weight == 0, 0 <= placed.group < before.tallies.size
-  require every g in 0..counts.size { counts[placed.group] <= counts[g] }
-  require after.pinned == before.pinned, after.free == before.free + [placed]
-  require after.tallies.size == before.tallies.size
+// Dealing has taken the counts from `before` to `now`, and the quota still has `left` places.
+spec fn can_deal(quota: Quota, before: [Int], left: Int, now: [Int]) -> Bool {
+  spare = left - shortfall(quota.share, now)
+  now.size == before.size
+    and 0 <= spare <= quota.spare
+    and spare < now.count(count => count <= quota.share)
+    and every g, count in now { count == before[g] or before[g] < count <= quota.share + 1 }
+}
 
-  claim weightless_counts(after) == counts.with_item_at(placed.group, counts[placed.group] + 1)
-  claim is_shared_evenly(after)
+proof fn one_has_room(quota: Quota, before: [Int], left: Int, now: [Int]) {
+  require can_deal(quota, before, left, now)
+  claim any g in 0..now.size { now[g] <= quota.share }
+}
 
-  prove every g in 0..counts.size {
-    weightless_in(after.pinned + after.free, g)
-      == weightless_in(before.pinned + before.free, g) + Int(g == placed.group)
+proof fn deals_one(quota: Quota, before: [Int], left: Int, now: [Int], g: Int) {
+  require can_deal(quota, before, left, now), left >= 1
+  require 0 <= g < now.size, every count in now { now[g] <= count }
+  claim can_deal(quota, before, left - 1, now.with_item_at(g, now[g] + 1))
+
+  one_has_room(quota, before, left, now)
+  takes_a_place(quota.share, now, g)
+  prove if now[g] == quota.share { shortfall(quota.share, now) == 0 }
+  prove if now[g] < quota.share { shortfall(quota.share, now) >= 1 }
+}
+
+proof fn all_are_dealt(quota: Quota, start: [Int], before: [Int], now: [Int], groups: [Int]) {
+  require can_deal(quota, before, 0, now), start.size == now.size
+  require every g, count in before { count == start[g] or count <= quota.share + 1 }
+  require every g, count in now { count == start[g] + groups.count_of(g) }
+  require every g in groups { 0 <= g < start.size }
+  claim is_even_share(groups, start)
+
+  prove every count in now { count >= quota.share }
+  prove every given in groups { groups.count_of(given) >= 1 }
+}
+
+// The items that were added to `before` are in these groups.
+spec fn has_joined(layout: Layout, before: Layout, groups: [Int]) -> Bool {
+  layout.free.size == before.free.size + groups.size
+    and every at, group in groups { layout.free[before.free.size + at].group == group }
+}
+
+proof fn is_even_in_the_layout(
+  layout: Layout,
+  before: Layout,
+  start: [Int],
+  groups: [Int],
+  items: [Int],
+) {
+  require has_added(layout, before, items), has_joined(layout, before, groups)
+  require every placed in before.free { placed.weight > 0 }
+  require start.size == before.tallies.size, is_even_share(groups, start)
+  require every g, count in start { count == weightless_in(before.pinned, g) }
+  claim is_shared_evenly(layout)
+
+  added = layout.free[before.free.size..]
+  prove layout.free == before.free + added
+  prove added.map(placed => placed.group) == groups
+  prove every placed in added { placed.weight == 0 }
+  prove every g in 0..start.size {
+    weightless_in(layout.pinned + layout.free, g) == start[g] + groups.count_of(g)
+  } by {
+    prove weightless_in(before.free, g) == 0
+    prove weightless_in(added, g) == groups.count_of(g)
   }
 }
