@@ -1,7 +1,7 @@
 // Makes sure that no item has made way for its equal. Two items of the same weight can trade places
 // without changing any load or count, so this undoes none of the moves and swaps.
 
-import ./layout { Layout, have_same_items }
+import ./layout { Layout, Placed, have_same_items }
 
 // A weight and a group.
 type Place = (Int, Int)
@@ -25,11 +25,38 @@ spec fn is_true_to(visitors: Map<Place, List<Int>>, layout: Layout) -> Bool {
   }
 }
 
+// No free item is away from a home in which a visitor weighs the same.
+pub spec fn none_is_displaced(layout: Layout, homes: [Int?]) -> Bool {
+  every resident in layout.free {
+    every other in layout.free {
+      if resident.weight == other.weight
+          and homes[resident.item] == other.group
+          and homes[other.item] != other.group {
+        resident.group == other.group
+      }
+    }
+  }
+}
+
+spec fn lists_all(visitors: Map<Place, List<Int>>, free: [Placed], homes: [Int?]) -> Bool {
+  every at, placed in free {
+    homes[placed.item] == placed.group or listed(visitors, (placed.weight, placed.group)).has(at)
+  }
+}
+
+// The item is at home or has none, or there's no visitor left to trade with.
+spec fn is_done(placed: Placed, visitors: Map<Place, List<Int>>, homes: [Int?]) -> Bool {
+  if homes[placed.item] is some(home) {
+    home == placed.group or listed(visitors, (placed.weight, home)).is_empty()
+  }
+}
+
 // Sends each free item back to its home if a visitor of the same weight is there, which is an item
 // that isn't at home. `homes` has an entry for each of the caller's items.
 pub fn send_home(edit layout: Layout, homes: [Int?]) {
   proved require every placed in layout.free { 0 <= placed.item < homes.size }
   claim have_same_items(layout, old layout) and layout.has_places_of(old layout)
+  claim none_is_displaced(layout, homes)
   claim never panics
   claim terminates
 
@@ -37,13 +64,15 @@ pub fn send_home(edit layout: Layout, homes: [Int?]) {
   for at in 0..layout.free.size {
     invariant have_same_items(layout, old layout) and layout.has_places_of(old layout)
     invariant every placed in layout.free { 0 <= placed.item < homes.size }
-    invariant is_true_to(visitors, layout)
+    invariant is_true_to(visitors, layout) and lists_all(visitors, layout.free, homes)
+    invariant every done in 0..at { is_done(layout.free[done], visitors, homes) }
 
     // A trade puts the visitor at this position, and it may have a home to go to as well.
     loop {
       invariant have_same_items(layout, old layout) and layout.has_places_of(old layout)
       invariant every placed in layout.free { 0 <= placed.item < homes.size }
-      invariant is_true_to(visitors, layout)
+      invariant is_true_to(visitors, layout) and lists_all(visitors, layout.free, homes)
+      invariant every done in 0..at { is_done(layout.free[done], visitors, homes) }
       decreases total_size(visitors)
 
       placed = layout.free[at]
@@ -58,12 +87,12 @@ pub fn send_home(edit layout: Layout, homes: [Int?]) {
 // Returns the visitors' positions in `layout.free`, by their place.
 fn find_visitors(layout: Layout, homes: [Int?]) -> Map<Place, List<Int>> {
   proved require every placed in layout.free { 0 <= placed.item < homes.size }
-  claim is_true_to(result, layout)
+  claim is_true_to(result, layout) and lists_all(result, layout.free, homes)
   claim never panics
 
   var visitors = Map<Place, List<Int>>()
   for at, placed in layout.free {
-    invariant is_true_to(visitors, layout)
+    invariant is_true_to(visitors, layout) and lists_all(visitors, layout.free[..at], homes)
     invariant visitors.size <= at and every _, positions in visitors { positions.size <= at }
 
     if not is_at_home(layout, at, homes) {

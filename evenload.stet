@@ -116,6 +116,7 @@ pub fn divide(
   }
 
   claim if succeeds { lists_what_moved(result, items) }
+  claim if succeeds { none_makes_way_for_its_equal(result, items) }
 
   // This is why `weightless_items_move_no_others` holds: their groups depend on them alone.
   claim if succeeds and not equal_counts {
@@ -149,6 +150,7 @@ pub fn divide(
     others_keep_their_groups(division, layout, alone, placements, items)
   }
 
+  proof still_none_made_way(division, layout, placements, items)
   proof no_rival_gains_more(division, items)
   division
 }
@@ -198,7 +200,10 @@ fn home_of(item: Item, group_count: Int) -> Int? {
 fn with_weightless_last(items: [Item], group_count: Int, method: Method) -> Layout fails Problem {
   proved require can_be_divided(items, group_count)
   claim succeeds and is_settled(result, items, group_count, false)
-  claim if succeeds { weightless.is_shared_evenly(result) }
+  claim if succeeds {
+    weightless.is_shared_evenly(result) and none_made_way(result, items)
+  }
+
   claim if succeeds {
     settled_layout(other_items(items), group_count, method, false) returns alone
       and extends(result, alone, items)
@@ -223,6 +228,7 @@ fn with_weightless_last(items: [Item], group_count: Int, method: Method) -> Layo
   weightless.share_out(edit layout, left_out, homes)
   proof holds_every_item(settled, renumbered, layout, items)
   proof weightless_items_unsettle_nothing(settled, renumbered, layout, kept, left_out)
+  proof neither_kind_made_way(settled, renumbered, layout, homes, items)
   layout
 }
 
@@ -236,6 +242,7 @@ fn settled_layout(items: [Item], group_count: Int, method: Method, equal_counts:
   }
 
   claim if succeeds { is_settled(result, items, group_count, equal_counts) }
+  claim if succeeds { none_made_way(result, items) }
   claim never panics
   claim terminates
 
@@ -247,7 +254,10 @@ fn settled_layout(items: [Item], group_count: Int, method: Method, equal_counts:
   spec settled = layout
   if has_homes {
     proof still_holds(first, layout, items)
-    equals.send_home(edit layout, items.map(item => home_of(item, group_count)))
+    homes = items.map(item => home_of(item, group_count))
+    equals.send_home(edit layout, homes)
+    proof still_holds(settled, layout, items)
+    proof homes_are_last_groups(layout, homes, items)
     proof trades_unsettle_nothing(settled, layout, equal_counts)
   }
 

@@ -93,6 +93,22 @@ pub spec fn moved_among(group_of: [Int], items: [Item], count: Int) -> [Int] {
     .filter(at => items.get(at)?.last_group is some(last) and group_of.get(at) != last)
 }
 
+// If an unpinned item came into the last group of one that weighs the same, that one is still
+// there.
+pub spec fn none_makes_way_for_its_equal(division: Division, items: [Item]) -> Bool {
+  every a, resident in items {
+    every b, newcomer in items {
+      if resident.pin is none
+          and newcomer.pin is none
+          and resident.weight == newcomer.weight
+          and resident.last_group == division.group_of.get(b)
+          and newcomer.last_group != resident.last_group {
+        division.group_of.get(a) == resident.last_group
+      }
+    }
+  }
+}
+
 pub spec fn has_sizes_within_one(division: Division) -> Bool {
   every a in division.groups {
     every b in division.groups { a.items.size <= b.items.size + 1 }

@@ -119,12 +119,23 @@ pub spec fn has_admitted(
     }
 }
 
+pub spec fn Quota.only_refused_if_full(
+  self,
+  admitted: [Int?],
+  wanted: [Int?],
+  counts: [Int],
+) -> Bool {
+  every at, wish in wanted {
+    if wish is some(group) and admitted[at] is none { not @has_room(counts[group]) }
+  }
+}
+
 // Goes down a list of items, each of which may want a group, and admits each that there's room for.
 // Returns the groups that they were admitted to. `counts` is kept up to date with them.
 pub fn Quota.admit_each(edit self, wanted: [Int?], edit counts: List<Int>) -> List<Int?> {
   proved require @is_for(wanted.size, counts) and are_groups(wanted, counts.size)
   claim @share == old @share and has_admitted(result, wanted, counts, old counts, @share)
-  claim @is_for(refusals(result), counts)
+  claim @is_for(refusals(result), counts) and @only_refused_if_full(result, wanted, counts)
   claim never panics
 
   var admitted = List<Int?>()
@@ -132,6 +143,7 @@ pub fn Quota.admit_each(edit self, wanted: [Int?], edit counts: List<Int>) -> Li
     invariant @share == old @share
     invariant has_admitted(admitted, wanted[..at], counts, old counts, @share)
     invariant @is_for(wanted.size - at + refusals(admitted), counts)
+    invariant @only_refused_if_full(admitted, wanted[..at], counts)
 
     if wish is some(group) and @admit(counts[group]) {
       proof takes_a_place(@share, counts, group)

@@ -41,6 +41,19 @@ pub spec fn has_added(layout: Layout, before: Layout, items: [Int]) -> Bool {
     and every g, tally in layout.tallies { tally.load == before.tallies[g].load }
 }
 
+pub spec fn added_groups(layout: Layout, before: Layout) -> [Int] {
+  layout.free[min(before.free.size, layout.free.size)..].map(placed => placed.group)
+}
+
+// If an item was put in another's home and that isn't its own, the other is there too.
+pub spec fn none_is_displaced(groups: [Int], homes: [Int?]) -> Bool {
+  groups.size == homes.size and every a, home in homes {
+    every b, group in groups {
+      if home == group and homes[b] != group { groups[a] == group }
+    }
+  }
+}
+
 // Each item in turn stays in its home if an even share is still possible, and the rest are dealt
 // out. `items` are positions in the caller's list, and `homes` has an entry for each.
 pub fn share_out(edit layout: Layout, items: [Int], homes: [Int?]) {
@@ -48,6 +61,7 @@ pub fn share_out(edit layout: Layout, items: [Int], homes: [Int?]) {
   proved require total_count(layout.tallies) + items.size <= Size.max_items()
   proved require homes.size == items.size and are_groups(homes, layout.tallies.size)
   claim has_added(layout, old layout, items) and is_shared_evenly(layout)
+  claim none_is_displaced(added_groups(layout, old layout), homes)
   claim never panics
 
   start = pinned_counts(layout)
@@ -59,6 +73,7 @@ pub fn share_out(edit layout: Layout, items: [Int], homes: [Int?]) {
     layout.place(Placed { item, weight: 0, group: groups[at] })
   }
 
+  prove added_groups(layout, old layout) == groups
   proof is_even_in_the_layout(layout, old layout, start, groups, items)
 }
 
@@ -85,7 +100,7 @@ fn choose_groups(homes: [Int?], start: [Int], tallies: [Tally]) -> List<Int> {
   proved require every g, count in start { 0 <= count <= tallies[g].count }
   proved require every count in start { count <= Size.max_items() - homes.size }
   claim result.size == homes.size and every g in result { 0 <= g < start.size }
-  claim is_even_share(result, start)
+  claim is_even_share(result, start) and none_is_displaced(result, homes)
   claim never panics
 
   var quota = Quota.for_dealing(homes.size, start), counts = copy start
@@ -103,6 +118,10 @@ fn choose_groups(homes: [Int?], start: [Int], tallies: [Tally]) -> List<Int> {
     invariant groups.size == at and every g in groups { 0 <= g < start.size }
     invariant now.size == start.size and every g, count in now {
       count == counts[g] + groups.count_of(g) - times_named(staying[..at], g)
+    }
+
+    invariant every k, group in groups {
+      staying[k] == group or (staying[k] is none and quota.has_room(counts[group]))
     }
 
     invariant can_deal(quota, counts, refusals(staying) - refusals(staying[..at]), now)

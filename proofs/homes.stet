@@ -82,3 +82,90 @@ proof fn trades_unsettle_nothing(before: Layout, after: Layout, equal_counts: Bo
   require after.has_places_of(before)
   claim improve.no_move_helps(after, equal_counts) and improve.no_swap_helps(after)
 }
+
+spec fn last_group_of(items: [Item], at: Int) -> Int? {
+  item = items.get(at) else return none
+  item.last_group
+}
+
+// What `home_of` returns for an unpinned item.
+spec fn is_home(home: Int?, last_group: Int?, group_count: Int) -> Bool {
+  if last_group is some(last) and last < group_count { home == last } else { home is none }
+}
+
+spec fn none_made_way(layout: Layout, items: [Item]) -> Bool {
+  every resident in layout.free {
+    every other in layout.free {
+      if resident.weight == other.weight
+          and last_group_of(items, resident.item) == other.group
+          and last_group_of(items, other.item) != other.group {
+        resident.group == other.group
+      }
+    }
+  }
+}
+
+proof fn homes_are_last_groups(layout: Layout, homes: [Int?], items: [Item]) {
+  require holds(layout, items), homes.size == items.size, equals.none_is_displaced(layout, homes)
+  require every at, item in items {
+    if item.pin is none { is_home(homes[at], item.last_group, layout.tallies.size) }
+  }
+
+  claim none_made_way(layout, items)
+}
+
+// The weightless items are nobody's equals but their own.
+proof fn neither_kind_made_way(
+  alone: Layout,
+  between: Layout,
+  layout: Layout,
+  homes: [Int?],
+  items: [Item],
+) {
+  spec shared = shared_positions(items)
+
+  require holds(alone, other_items(items)), between.is_renumbered(alone, other_positions(items))
+  require weightless.has_added(layout, between, shared), homes.size == shared.size
+  require every at, item in shared {
+    is_home(homes[at], last_group_of(items, item), layout.tallies.size)
+  }
+
+  require none_made_way(alone, other_items(items))
+  require weightless.none_is_displaced(weightless.added_groups(layout, between), homes)
+
+  claim none_made_way(layout, items)
+
+  others_line_up(items)
+  groups = weightless.added_groups(layout, between)
+  prove every at, placed in layout.free {
+    if at < alone.free.size {
+      placed.weight == alone.free[at].weight
+        and placed.weight > 0
+        and placed.group == alone.free[at].group
+        and last_group_of(items, placed.item)
+          == last_group_of(other_items(items), alone.free[at].item)
+    } else {
+      placed.weight == 0
+        and placed.group == groups[at - alone.free.size]
+        and is_home(
+          homes[at - alone.free.size],
+          last_group_of(items, placed.item),
+          layout.tallies.size,
+        )
+    }
+  }
+}
+
+proof fn still_none_made_way(
+  division: Division,
+  layout: Layout,
+  placements: [Placed],
+  items: [Item],
+) {
+  require holds(layout, items), is_permutation(placements, layout.pinned + layout.free)
+  require lines_up(placements, items), describes(division, placements, layout.tallies)
+  require none_made_way(layout, items)
+  claim none_makes_way_for_its_equal(division, items)
+
+  prove every at, item in items { item.pin is not none or layout.free.has(placements[at]) }
+}

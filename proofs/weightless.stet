@@ -54,6 +54,7 @@ proof fn deals_one(quota: Quota, before: [Int], left: Int, now: [Int], g: Int) {
   require can_deal(quota, before, left, now), left >= 1
   require 0 <= g < now.size, every count in now { now[g] <= count }
   claim can_deal(quota, before, left - 1, now.with_item_at(g, now[g] + 1))
+  claim quota.has_room(before[g])
 
   one_has_room(quota, before, left, now)
   takes_a_place(quota.share, now, g)
