@@ -25,6 +25,10 @@ spec fn is_true_to(visitors: Map<Place, List<Int>>, layout: Layout) -> Bool {
   }
 }
 
+pub spec fn are_at_home(free: [Placed], homes: [Int?]) -> Bool {
+  every placed in free { homes[placed.item] == placed.group }
+}
+
 // No free item is away from a home in which a visitor weighs the same.
 pub spec fn none_is_displaced(layout: Layout, homes: [Int?]) -> Bool {
   every resident in layout.free {
@@ -57,6 +61,7 @@ pub fn send_home(edit layout: Layout, homes: [Int?]) {
   proved require every placed in layout.free { 0 <= placed.item < homes.size }
   claim have_same_items(layout, old layout) and layout.has_places_of(old layout)
   claim none_is_displaced(layout, homes)
+  claim if are_at_home(old layout.free, homes) { layout.free == old layout.free }
   claim never panics
   claim terminates
 
@@ -65,6 +70,7 @@ pub fn send_home(edit layout: Layout, homes: [Int?]) {
     invariant have_same_items(layout, old layout) and layout.has_places_of(old layout)
     invariant every placed in layout.free { 0 <= placed.item < homes.size }
     invariant is_true_to(visitors, layout) and lists_all(visitors, layout.free, homes)
+    invariant if are_at_home(old layout.free, homes) { layout.free == old layout.free }
     invariant every done in 0..at { is_done(layout.free[done], visitors, homes) }
 
     // A trade puts the visitor at this position, and it may have a home to go to as well.
@@ -72,6 +78,7 @@ pub fn send_home(edit layout: Layout, homes: [Int?]) {
       invariant have_same_items(layout, old layout) and layout.has_places_of(old layout)
       invariant every placed in layout.free { 0 <= placed.item < homes.size }
       invariant is_true_to(visitors, layout) and lists_all(visitors, layout.free, homes)
+      invariant if are_at_home(old layout.free, homes) { layout.free == old layout.free }
       invariant every done in 0..at { is_done(layout.free[done], visitors, homes) }
       decreases total_size(visitors)
 

@@ -2,7 +2,7 @@
 
 pub module
 
-part promises, proofs/evenload, proofs/homes, proofs/others
+part promises, proofs/evenload, proofs/homes, proofs/others, proofs/staying
 
 import ./choice { counts_after, is_placeable, places_each }
 import ./differencing
@@ -117,6 +117,7 @@ pub fn divide(
 
   claim if succeeds { lists_what_moved(result, items) }
   claim if succeeds { none_makes_way_for_its_equal(result, items) }
+  claim if succeeds and could_all_stay(items, group_count, equal_counts) { result.moved.is_empty() }
 
   // This is why `weightless_items_move_no_others` holds: their groups depend on them alone.
   claim if succeeds and not equal_counts {
@@ -151,6 +152,10 @@ pub fn divide(
   }
 
   proof still_none_made_way(division, layout, placements, items)
+  proof if could_all_stay(items, group_count, equal_counts) {
+    none_is_listed(division, layout, placements, items)
+  }
+
   proof no_rival_gains_more(division, items)
   division
 }
@@ -166,6 +171,31 @@ pub proof fn weightless_items_move_no_others(
   claim if divide(a, group_count, method) returns of_a
       and divide(b, group_count, method) returns of_b {
     groups_of_others(of_a, a) == groups_of_others(of_b, b)
+  }
+}
+
+// A division that's handed back as the last groups is returned again, by either method.
+pub proof fn a_division_that_is_handed_back_stays(
+  items: [Item],
+  again: [Item],
+  group_count: Int,
+  method: Method,
+  next_method: Method,
+  equal_counts: Bool,
+) {
+  claim if divide(items, group_count, method, equal_counts) returns first
+      and is_handed_back(again, items, first) {
+    divide(again, group_count, next_method, equal_counts) returns second
+      and is_repeated(second, first)
+  }
+
+  if divide(items, group_count, method, equal_counts) returns first
+      and is_handed_back(again, items, first) {
+    is_accepted_again(first, items, again, group_count, equal_counts)
+    kept_promises_let_all_stay(first, items, again, equal_counts)
+    if divide(again, group_count, next_method, equal_counts) returns second {
+      is_the_same_again(first, second, items, again)
+    }
   }
 }
 
@@ -204,10 +234,16 @@ fn with_weightless_last(items: [Item], group_count: Int, method: Method) -> Layo
     weightless.is_shared_evenly(result) and none_made_way(result, items)
   }
 
+  claim if succeeds and could_all_stay(items, group_count, false) {
+    have_stayed(result.free, items)
+  }
+
   claim if succeeds {
     settled_layout(other_items(items), group_count, method, false) returns alone
       and extends(result, alone, items)
   }
+
+  claim never panics
 
   others = items.filter(item => not is_shared_out(item))
   positions = List.filled_by(items.size, at => at)
@@ -220,6 +256,8 @@ fn with_weightless_last(items: [Item], group_count: Int, method: Method) -> Layo
   proof others_can_be_divided(items, group_count)
   proof positions_are_split(items)
 
+  proof if were_settled(items, group_count, false) { others_were_settled(items, group_count) }
+
   var layout = settled_layout(others, group_count, method, equal_counts: false)
   spec settled = layout
   layout.renumber(kept)
@@ -229,6 +267,11 @@ fn with_weightless_last(items: [Item], group_count: Int, method: Method) -> Layo
   proof holds_every_item(settled, renumbered, layout, items)
   proof weightless_items_unsettle_nothing(settled, renumbered, layout, kept, left_out)
   proof neither_kind_made_way(settled, renumbered, layout, homes, items)
+  proof if could_all_stay(items, group_count, false) {
+    weightless_homes_are_even(renumbered, layout, homes, items)
+    both_kinds_stay(settled, renumbered, layout, homes, items)
+  }
+
   layout
 }
 
@@ -243,15 +286,23 @@ fn settled_layout(items: [Item], group_count: Int, method: Method, equal_counts:
 
   claim if succeeds { is_settled(result, items, group_count, equal_counts) }
   claim if succeeds { none_made_way(result, items) }
+  claim if succeeds and were_settled(items, group_count, equal_counts) {
+    have_stayed(result.free, items)
+  }
+
   claim never panics
   claim terminates
 
   has_homes = items.any(item => home_of(item, group_count) is not none)
   var layout = first_layout(items, group_count, method, equal_counts, has_homes)
   spec first = layout
+  spec could_stay = were_settled(items, group_count, equal_counts)
+  proof if could_stay { starts_settled(first, items, equal_counts) }
   if has_homes { rebalance.narrow_gaps(edit layout, equal_counts) }
+  proof if could_stay { improve.order_unsettles_nothing(first, layout, equal_counts) }
   improve.settle(edit layout, equal_counts)
   spec settled = layout
+  prove if could_stay { have_stayed(settled.free, items) }
   if has_homes {
     proof still_holds(first, layout, items)
     homes = items.map(item => home_of(item, group_count))
@@ -281,8 +332,13 @@ fn first_layout(
 
   claim if succeeds { result.tallies.size == group_count and holds(result, items) }
   claim if succeeds and equal_counts { counts_are_within_one(result.tallies) }
+  claim if succeeds and has_homes and were_settled(items, group_count, equal_counts) {
+    have_stayed(result.free, items)
+  }
+
   claim if succeeds and method == :differencing { differencing.choose_groups called }
   claim if succeeds and method == :greedy { greedy.choose_groups called }
+  claim never panics
 
   var layout = Layout.new(group_count)
   var free = place_pinned(edit layout, items)
@@ -295,7 +351,7 @@ fn first_layout(
 
   spec unsorted = free
   prove holds_all_but(layout, free, items)
-  free.sort_by_int(item => -items[item].weight)
+  sort_heaviest_first(edit free, items)
   proof in_any_order(layout, unsorted, free, items)
   weights = free.map(item => items[item].weight)
   groups = match method {
@@ -307,6 +363,14 @@ fn first_layout(
   place_free(edit layout, free, weights, groups)
   proof holds_the_rest(started, layout, free, items)
   layout
+}
+
+fn sort_heaviest_first(edit positions: List<Int>, items: [Item]) {
+  proved require every at in positions { 0 <= at < items.size and items[at].weight >= 0 }
+  claim is_permutation(positions, old positions)
+  claim never panics
+
+  positions.sort_by_int(at => -items[at].weight)
 }
 
 // Puts each pinned item in its group, and returns the positions of the others.
@@ -338,30 +402,52 @@ fn place_staying(edit layout: Layout, free: [Int], items: [Item], equal_counts: 
   proved require not equal_counts or can_even_out(free.size, layout.tallies)
   claim layout.tallies.size == old layout.tallies.size and holds_all_but(layout, result, items)
   claim not equal_counts or can_even_out(result.size, layout.tallies)
+  claim if were_settled(items, layout.tallies.size, equal_counts) {
+    result.is_empty() and have_stayed(layout.free, items)
+  }
+
   claim never panics
 
   var homes = free.map(item => home_of(items[item], layout.tallies.size))
   if equal_counts {
     var quota = Quota.for_adding(free.size, layout.tallies) else panic("the pins were checked")
     var counts = layout.tallies.map(tally => tally.count)
+    proof if were_settled(items, counts.size, true) {
+      homes_have_equal_counts(layout, free, homes, counts, items)
+    }
+
     homes = quota.admit_each(homes, edit counts)
     prove quota.has_places(refusals(homes), counts)
     proof admitted_even_out(quota, homes, counts, layout.tallies)
   }
 
+  prove if were_settled(items, layout.tallies.size, equal_counts) {
+    every at, item in free { homes[at] == last_of(items[item]) }
+  }
+
   place_in_homes(edit layout, free, homes, items)
 }
 
+// `homes` has an entry for each of `free`. Returns those of them that have no home.
 fn place_in_homes(edit layout: Layout, free: [Int], homes: [Int?], items: [Item]) -> List<Int> {
   proved require holds_all_but(layout, free, items) and can_be_divided(items, layout.tallies.size)
   proved require homes.size == free.size and are_groups(homes, layout.tallies.size)
   claim holds_all_but(layout, result, items) and result.size == refusals(homes)
+  proved require layout.free.is_empty()
   claim has_counted(layout.tallies, homes, old layout.tallies)
+  claim if every at, item in free { homes[at] == last_of(items[item]) } {
+    have_stayed(layout.free, items)
+  }
+
   claim never panics
 
   var homeless = List<Int>()
   for at, item in free {
     invariant holds_all_but(layout, homeless + free[at..], items)
+    invariant if every k, other in free { homes[k] == last_of(items[other]) } {
+      have_stayed(layout.free, items)
+    }
+
     invariant homeless.size == refusals(homes[..at])
     invariant has_counted(layout.tallies, homes[..at], old layout.tallies)
 

@@ -33,6 +33,15 @@ pub spec fn no_swap_helps(layout: Layout) -> Bool {
   }
 }
 
+pub spec fn nothing_helps(layout: Layout, equal_counts: Bool) -> Bool {
+  no_move_helps(layout, equal_counts) and no_swap_helps(layout)
+}
+
+// Whether every item is in the same group in both layouts.
+pub spec fn is_reordering(layout: Layout, before: Layout) -> Bool {
+  layout.tallies == before.tallies and is_permutation(layout.free, before.free)
+}
+
 // Bringing two groups closer together always lowers this, which is why the pass comes to an end.
 spec fn unevenness(layout: Layout) -> Int {
   claim result >= 0
@@ -45,13 +54,19 @@ pub fn settle(edit layout: Layout, equal_counts: Bool) {
   claim have_same_items(layout, old layout)
   claim not equal_counts or counts_are_within_one(layout.tallies)
   claim no_move_helps(layout, equal_counts) and no_swap_helps(layout)
+  claim if nothing_helps(old layout, equal_counts) { is_reordering(layout, old layout) }
   claim never panics
   claim terminates
 
   loop {
+    invariant if nothing_helps(old layout, equal_counts) { is_reordering(layout, old layout) }
     decreases unevenness(layout)
 
     layout.sort_free()
+    proof if nothing_helps(old layout, equal_counts) {
+      order_unsettles_nothing(old layout, layout, equal_counts)
+    }
+
     moved = sweep_moves(edit layout, equal_counts)
     swapped = comb(edit layout)
     if not moved and not swapped {
@@ -81,6 +96,7 @@ fn sweep_moves(edit layout: Layout, equal_counts: Bool) -> Bool {
   claim have_same_items(layout, old layout)
   claim not equal_counts or counts_are_within_one(layout.tallies)
   claim result or (identical(layout, old layout) and no_move_helps(layout, equal_counts))
+  claim if no_move_helps(old layout, equal_counts) { not result }
   claim if result { unevenness(layout) < unevenness(old layout) }
   claim never panics
 
@@ -100,6 +116,7 @@ fn sweep_moves(edit layout: Layout, equal_counts: Bool) -> Bool {
     invariant 0 <= best.group < layout.tallies.size
     invariant every waiting in queue.items() { 0 <= waiting.group < layout.tallies.size }
     invariant moved or (identical(layout, old layout) and best.group == first)
+    invariant if no_move_helps(old layout, equal_counts) { not moved }
     invariant moved
       or every done in at..layout.free.size { not move_helps(layout, done, first, equal_counts) }
 
@@ -122,13 +139,17 @@ fn comb(edit layout: Layout) -> Bool {
   claim result or identical(layout, old layout)
   claim if result { unevenness(layout) < unevenness(old layout) }
   claim result or every at in 1..layout.free.size { not swap_helps(layout, at - 1, at) }
+  claim if no_swap_helps(old layout) { not result }
   claim never panics
 
   var stride = layout.free.size, swapped = false
   while stride > 1 {
+    invariant if no_swap_helps(old layout) { not swapped }
+
     stride = stride * 2 / 3
     for at in stride..layout.free.size {
       invariant if swapped { unevenness(layout) < unevenness(old layout) }
+      invariant if no_swap_helps(old layout) { not swapped }
       invariant swapped or identical(layout, old layout)
       invariant swapped or every done in stride..at { not swap_helps(layout, done - stride, done) }
 
@@ -178,6 +199,13 @@ pub fn try_swap(edit layout: Layout, heavy: Int, light: Int) -> Bool {
   layout.move(light, heavy_group)
   proof transfer_evens_out(old layout, layout, heavy_group, old layout.free[light].group)
   true
+}
+
+pub proof fn order_unsettles_nothing(before: Layout, after: Layout, equal_counts: Bool) {
+  require nothing_helps(before, equal_counts), is_reordering(after, before)
+  claim nothing_helps(after, equal_counts)
+
+  prove every placed in after.free { before.free.has(placed) }
 }
 
 // In a sorted layout where no neighbors would swap, the rests rise all the way along.

@@ -161,7 +161,7 @@ fn rest_of(placed: Placed, tallies: [Tally]) -> Int { tallies[placed.group].load
 // Lists the free items heaviest first, and those of the same weight by rising rest.
 pub fn Layout.sort_free(edit self) {
   claim have_same_items(self, old self) and @tallies == old @tallies
-  claim @is_sorted()
+  claim @is_sorted() and is_permutation(@free, old @free)
   claim never panics
 
   @free.sort_by(placed => (-placed.weight, rest_of(placed, @tallies)))

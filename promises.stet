@@ -226,3 +226,82 @@ pub spec fn gains_at_most_excess(rival: [Int], division: Division, items: [Item]
     every group in division.groups { group.load - load_under(rival, items, g) <= division.excess }
   }
 }
+
+// Whether every item has a last group, and leaving them all there would keep the promises above.
+pub spec fn could_all_stay(items: [Item], group_count: Int, equal_counts: Bool) -> Bool {
+  were_settled(items, group_count, equal_counts)
+    and (equal_counts or were_shared_out(items, group_count))
+}
+
+pub spec fn were_settled(items: [Item], group_count: Int, equal_counts: Bool) -> Bool {
+  (every item in items { 0 <= last_of(item) < group_count })
+    and (every item in items { item.pin is none or item.pin == item.last_group })
+    and (not equal_counts or had_equal_counts(items, group_count))
+    and had_no_move_to_make(items, group_count, equal_counts)
+    and had_no_swap_to_make(items)
+}
+
+// An item's last group, or -1 if it has none.
+pub spec fn last_of(item: Item) -> Int { item.last_group else -1 }
+
+pub spec fn last_load(items: [Item], g: Int) -> Int {
+  items.sum(item => if last_of(item) == g { item.weight } else { 0 })
+}
+
+pub spec fn last_count(items: [Item], g: Int) -> Int { items.count(item => last_of(item) == g) }
+
+pub spec fn last_weightless_count(items: [Item], g: Int) -> Int {
+  items.count(item => last_of(item) == g and item.weight == 0)
+}
+
+pub spec fn had_equal_counts(items: [Item], group_count: Int) -> Bool {
+  every a in 0..group_count {
+    every b in 0..group_count { last_count(items, a) <= last_count(items, b) + 1 }
+  }
+}
+
+pub spec fn had_no_move_to_make(items: [Item], group_count: Int, equal_counts: Bool) -> Bool {
+  every item in items {
+    every g in 0..group_count {
+      if item.pin is none
+          and (not equal_counts or last_count(items, last_of(item)) > last_count(items, g)) {
+        not (0 < item.weight < last_load(items, last_of(item)) - last_load(items, g))
+      }
+    }
+  }
+}
+
+pub spec fn had_no_swap_to_make(items: [Item]) -> Bool {
+  every a in items {
+    every b in items {
+      if a.pin is none and b.pin is none {
+        not (0 < a.weight - b.weight < last_load(items, last_of(a)) - last_load(items, last_of(b)))
+      }
+    }
+  }
+}
+
+pub spec fn were_shared_out(items: [Item], group_count: Int) -> Bool {
+  every item in items {
+    is_other(item) or every g in 0..group_count {
+      last_weightless_count(items, last_of(item)) <= last_weightless_count(items, g) + 1
+    }
+  }
+}
+
+pub spec fn is_repeated(second: Division, first: Division) -> Bool {
+  second.groups == first.groups
+    and second.group_of == first.group_of
+    and second.gap == first.gap
+    and second.excess == first.excess
+    and second.moved.is_empty()
+}
+
+// `again` is the same items, each with the group that the division gave it as its last.
+pub spec fn is_handed_back(again: [Item], items: [Item], division: Division) -> Bool {
+  again.size == items.size and every at, item in again {
+    item.weight == items[at].weight
+      and item.pin == items[at].pin
+      and item.last_group == division.group_of.get(at)
+  }
+}

@@ -3,6 +3,7 @@
 part proofs/quota
 
 import ./layout { Tally, total_count }
+import ./proofs/sums
 
 // Every group gets `share` items, and `spare` more groups may still go one over that.
 pub type Quota { pub readonly share: Int, pub readonly spare: Int }
@@ -103,6 +104,15 @@ pub spec fn times_named(groups: [Int?], g: Int) -> Int { groups.count(group => g
 
 pub spec fn refusals(admitted: [Int?]) -> Int { admitted.count(group => group is none) }
 
+// Every item wants a group, and if they all got it, none of those would have two more than another.
+pub spec fn are_even(wanted: [Int?], start: [Int]) -> Bool {
+  every wish in wanted {
+    wish is some(group) and 0 <= group < start.size and every g, count in start {
+      start[group] + times_named(wanted, group) <= count + times_named(wanted, g) + 1
+    }
+  }
+}
+
 // Each item got the group that it wanted or none, and took no group more than one over the share.
 pub spec fn has_admitted(
   admitted: [Int?],
@@ -136,6 +146,7 @@ pub fn Quota.admit_each(edit self, wanted: [Int?], edit counts: List<Int>) -> Li
   proved require @is_for(wanted.size, counts) and are_groups(wanted, counts.size)
   claim @share == old @share and has_admitted(result, wanted, counts, old counts, @share)
   claim @is_for(refusals(result), counts) and @only_refused_if_full(result, wanted, counts)
+  claim if are_even(wanted, old counts) { result == wanted }
   claim never panics
 
   var admitted = List<Int?>()
@@ -152,6 +163,10 @@ pub fn Quota.admit_each(edit self, wanted: [Int?], edit counts: List<Int>) -> Li
     } else {
       admitted.push(none)
     }
+  }
+
+  proof if are_even(wanted, old counts) {
+    even_wishes_are_met(self, admitted, wanted, counts, old counts)
   }
 
   admitted

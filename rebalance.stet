@@ -4,7 +4,7 @@
 //
 // It only ever proposes an exchange. `try_move` and `try_swap` decide whether it's made.
 
-import ./improve { try_move, try_swap }
+import ./improve { is_reordering, nothing_helps, order_unsettles_nothing, try_move, try_swap }
 import ./layout { Layout, have_same_items }
 import ./quota { counts_are_within_one }
 
@@ -21,9 +21,12 @@ data Exchange { given: Member, taken: Member? }
 // Two groups, and their free items from the lightest to the heaviest.
 type Pair { giver: Int, taker: Int, gives: [Member], takes: [Member] }
 
-// The layout has the same items as `before`, and keeps any equal counts.
-pub spec fn only_improves(layout: Layout, before: Layout, equal_counts: Bool) -> Bool {
-  have_same_items(layout, before) and (not equal_counts or counts_are_within_one(layout.tallies))
+// The layout has the same items as `before`, keeps any equal counts, and is no different if nothing
+// would have helped.
+spec fn only_improves(layout: Layout, before: Layout, equal_counts: Bool) -> Bool {
+  have_same_items(layout, before)
+    and (not equal_counts or counts_are_within_one(layout.tallies))
+    and (not nothing_helps(before, equal_counts) or identical(layout, before))
 }
 
 spec fn Member.is_in(self, layout: Layout) -> Bool { 0 <= @at < layout.free.size and @weight >= 0 }
@@ -41,13 +44,20 @@ spec fn Pair.is_in(self, layout: Layout) -> Bool {
 
 pub fn narrow_gaps(edit layout: Layout, equal_counts: Bool) {
   proved require not equal_counts or counts_are_within_one(layout.tallies)
-  claim only_improves(layout, old layout, equal_counts)
+  claim have_same_items(layout, old layout)
+  claim not equal_counts or counts_are_within_one(layout.tallies)
+  claim if nothing_helps(old layout, equal_counts) { is_reordering(layout, old layout) }
   claim never panics
   claim terminates
 
   layout.sort_free()
+  spec sorted = layout
+  proof if nothing_helps(old layout, equal_counts) {
+    order_unsettles_nothing(old layout, sorted, equal_counts)
+  }
+
   for _ in 0..round_limit {
-    invariant only_improves(layout, old layout, equal_counts)
+    invariant only_improves(layout, sorted, equal_counts)
 
     if not pair_off(edit layout, equal_counts) { return }
   }

@@ -4,7 +4,7 @@
 part proofs/weightless
 
 import ./layout { Layout, Placed, Tally, total_count }
-import ./quota { Quota, are_groups, refusals, shortfall, takes_a_place, times_named }
+import ./quota { Quota, are_even, are_groups, refusals, shortfall, takes_a_place, times_named }
 
 // The fields are in the order that decides which group gets the next item. `others` is a tally of
 // the group's items that weigh something.
@@ -54,6 +54,14 @@ pub spec fn none_is_displaced(groups: [Int], homes: [Int?]) -> Bool {
   }
 }
 
+pub spec fn pinned_weightless(layout: Layout) -> [Int] {
+  range_list(0, layout.tallies.size).map(g => weightless_in(layout.pinned, g))
+}
+
+pub spec fn are_homes(groups: [Int], homes: [Int?]) -> Bool {
+  groups.size == homes.size and every at, group in groups { homes[at] == group }
+}
+
 // Each item in turn stays in its home if an even share is still possible, and the rest are dealt
 // out. `items` are positions in the caller's list, and `homes` has an entry for each.
 pub fn share_out(edit layout: Layout, items: [Int], homes: [Int?]) {
@@ -62,9 +70,14 @@ pub fn share_out(edit layout: Layout, items: [Int], homes: [Int?]) {
   proved require homes.size == items.size and are_groups(homes, layout.tallies.size)
   claim has_added(layout, old layout, items) and is_shared_evenly(layout)
   claim none_is_displaced(added_groups(layout, old layout), homes)
+  claim if are_even(homes, pinned_weightless(old layout)) {
+    are_homes(added_groups(layout, old layout), homes)
+  }
+
   claim never panics
 
   start = pinned_counts(layout)
+  prove start == pinned_weightless(layout)
   groups = choose_groups(homes, start, layout.tallies)
   for at, item in items {
     invariant has_added(layout, old layout, items[..at])
@@ -101,6 +114,7 @@ fn choose_groups(homes: [Int?], start: [Int], tallies: [Tally]) -> List<Int> {
   proved require every count in start { count <= Size.max_items() - homes.size }
   claim result.size == homes.size and every g in result { 0 <= g < start.size }
   claim is_even_share(result, start) and none_is_displaced(result, homes)
+  claim if are_even(homes, start) { are_homes(result, homes) }
   claim never panics
 
   var quota = Quota.for_dealing(homes.size, start), counts = copy start

@@ -70,3 +70,84 @@ proof fn divides(total: Int, size: Int, share: Int, rest: Int) {
   require total >= 0, 0 <= rest < size, total == share * size + rest
   claim total / size == share and total % size == rest
 }
+
+proof fn named_add_up(groups: [Int?], group_count: Int) {
+  require are_groups(groups, group_count)
+  claim range_list(0, group_count).sum(g => times_named(groups, g))
+    == groups.size - refusals(groups)
+
+  named = groups.filter(group => group is not none)
+  prove every g in 0..group_count {
+    times_named(groups, g) == named.sum(group => if (group else 0) == g { 1 } else { 0 })
+  }
+
+  sums.subtotals_add_up(
+    named,
+    group_count,
+    group => group else 0,
+    _ => 1,
+    g => times_named(groups, g),
+  )
+}
+
+proof fn fewer_are_admitted(admitted: [Int?], wanted: [Int?], g: Int) {
+  require admitted.size == wanted.size
+  require every at, group in admitted { group is none or group == wanted[at] }
+  claim times_named(admitted, g) <= times_named(wanted, g)
+  claim every at, wish in wanted {
+    if wish == g and admitted[at] is none { times_named(admitted, g) < times_named(wanted, g) }
+  }
+
+  if wanted.size > 0 {
+    fewer_are_admitted(admitted[..wanted.size - 1], wanted[..wanted.size - 1], g)
+  }
+}
+
+// If the places that are left could go to the groups like this, the quota has room for one at `g`.
+proof fn has_room_on_the_way(quota: Quota, counts: [Int], more: [Int], g: Int) {
+  require more.size == counts.size, quota.is_for(more.sum(), counts)
+  require 0 <= g < counts.size, more[g] >= 1, every extra in more { extra >= 0 }
+  require every h, count in counts { counts[g] + more[g] <= count + more[h] + 1 }
+  claim quota.has_room(counts[g])
+
+  raises_the_share(quota.share, counts)
+  if counts[g] > quota.share { covers_the_shortfall(quota.share + 1, counts, more) }
+  if counts[g] == quota.share {
+    covers_the_shortfall(quota.share, counts, more.with_item_at(g, 0))
+  }
+}
+
+proof fn covers_the_shortfall(share: Int, counts: [Int], more: [Int]) {
+  require more.size == counts.size, every g, count in counts { more[g] >= max(share - count, 0) }
+  claim shortfall(share, counts) <= more.sum()
+
+  if counts.size > 0 {
+    covers_the_shortfall(share, counts[..counts.size - 1], more[..counts.size - 1])
+  }
+}
+
+proof fn even_wishes_are_met(
+  quota: Quota,
+  admitted: [Int?],
+  wanted: [Int?],
+  counts: [Int],
+  start: [Int],
+) {
+  require are_even(wanted, start), has_admitted(admitted, wanted, counts, start, quota.share)
+  require quota.is_for(refusals(admitted), counts),
+    quota.only_refused_if_full(admitted, wanted, counts)
+  claim admitted == wanted
+
+  more = range_list(0, counts.size).map(g => times_named(wanted, g) - times_named(admitted, g))
+  named_add_up(wanted, counts.size)
+  named_add_up(admitted, counts.size)
+  prove refusals(wanted) == 0
+  prove more.sum() == refusals(admitted)
+  prove every g in 0..counts.size { more[g] >= 0 } by { fewer_are_admitted(admitted, wanted, g) }
+  prove every at, group in admitted { group is not none } by {
+    if group is none and wanted[at] is some(g) {
+      fewer_are_admitted(admitted, wanted, g)
+      has_room_on_the_way(quota, counts, more, g)
+    }
+  }
+}
