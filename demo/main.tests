@@ -14,3 +14,16 @@ test "it prints each machine's share, and then compares the methods" {
   expect printed.lines().count(line => line.starts_with("machine ")) == 8
   expect printed.contains("\ngreedy: ") and printed.contains("\ndifferencing: ")
 }
+
+test "it shows a second run, in which few tests move" {
+  var stdout = FakeStdout.new()
+  _ = with Console = edit stdout, Log = FakeLog.new() { main() }
+
+  printed = stdout.out.utf8_lossy()
+  counts = printed.lines().filter_map(line => {
+    (try line.strip_prefix("from the first run: ")).cut(' ').0.to_int()
+  })
+
+  expect counts.size == 1 and counts[0] <= 45
+  expect printed.contains("\nafresh: ")
+}
