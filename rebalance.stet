@@ -116,20 +116,23 @@ fn pass_in_bulk(edit layout: Layout, pair: Pair, equal_counts: Bool) -> Bool {
   claim only_improves(layout, old layout, equal_counts)
   claim never panics
 
-  light_enough = pair.gives.partition_point(given => given.weight < pair.gap(layout))
+  // The items after these would pass on the whole gap, even in a swap.
+  lightest = pair.takes.first()?.weight else 0
+  light_enough = pair.gives.partition_point(given => given.weight - lightest < pair.gap(layout))
   var takes = pair.takes, changed = false
   for given in reverse pair.gives[..light_enough] {
     invariant only_improves(layout, old layout, equal_counts)
     invariant layout.free.size == old layout.free.size
     invariant every taken in takes { taken.is_in(old layout) }
 
+    half = pair.gap(layout) / 2
     var exchange = Exchange { given, taken: none }
-    if not pair.allows_a_move(layout, equal_counts) {
+    if given.weight > half or not pair.allows_a_move(layout, equal_counts) {
       exchange.taken = takes.first() else break
       takes = takes[1..]
     }
 
-    if exchange.amount() > pair.gap(layout) / 2 { break }
+    if exchange.amount() > half { break }
     if not try_exchange(edit layout, exchange, pair.taker, equal_counts) { break }
     changed = true
   }

@@ -37,3 +37,9 @@ test "an item that's too heavy to pass on doesn't hold up the lighter ones" {
   expect narrowed([List.filled(1000, 1) + [5000], [5000]], false).map(weights => weights.sum())
     == [5500, 5500]
 }
+
+test "items that are too heavy to move are swapped in bulk" {
+  groups = [List.filled(1000, 10_001), List.filled(1000, 10_000)]
+  expect narrowed(groups, each(false, true)).map(weights => weights.sum())
+    == [10_000_500, 10_000_500]
+}
