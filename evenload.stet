@@ -444,15 +444,8 @@ fn place_in_homes(edit layout: Layout, free: [Int], homes: [Int?], items: [Item]
   var homeless = List<Int>()
   for at, item in free {
     invariant holds_all_but(layout, homeless + free[at..], items)
-    invariant if every k, other in free { homes[k] == last_of(items[other]) } {
-      have_stayed(layout.free, items)
-    }
-
-    invariant homeless.size == refusals(homes[..at])
-    invariant has_counted(layout.tallies, homes[..at], old layout.tallies)
 
     spec before = layout
-    prove free[at..] == [item] + free[at + 1..]
     match homes[at] {
       some(group) => {
         proof has_room_for(layout, homeless, item, free[at + 1..], items)
@@ -460,10 +453,7 @@ fn place_in_homes(edit layout: Layout, free: [Int], homes: [Int?], items: [Item]
         layout.place(placed)
         proof holds_one_more(before, layout, placed, homeless, free[at + 1..], items)
       }
-      none => {
-        prove (homeless + [item]) + free[at + 1..] == homeless + free[at..]
-        homeless.push(item)
-      }
+      none => homeless.push(item)
     }
   }
 

@@ -28,6 +28,8 @@ pub fn choose_groups(weights: [Int], start: [Tally], equal_counts: Bool) -> List
   var queue = Heap.of(candidates, is_lighter), groups = List<Int>()
   for at, weight in weights {
     invariant places_each(groups, weights[..at], start) and (quota is not none) == equal_counts
+
+    // The quota has exactly one place for each weight that's left.
     invariant has_places(quota, weights.size - at, counts_after(groups, start))
 
     // Every group that has room is in the queue, so there's one to take while places are left.

@@ -144,12 +144,9 @@ fn comb(edit layout: Layout) -> Bool {
 
   var stride = layout.free.size, swapped = false
   while stride > 1 {
-    invariant if no_swap_helps(old layout) { not swapped }
-
     stride = stride * 2 / 3
     for at in stride..layout.free.size {
       invariant if swapped { unevenness(layout) < unevenness(old layout) }
-      invariant if no_swap_helps(old layout) { not swapped }
       invariant swapped or identical(layout, old layout)
       invariant swapped or every done in stride..at { not swap_helps(layout, done - stride, done) }
 
@@ -204,8 +201,6 @@ pub fn try_swap(edit layout: Layout, heavy: Int, light: Int) -> Bool {
 pub proof fn order_unsettles_nothing(before: Layout, after: Layout, equal_counts: Bool) {
   require nothing_helps(before, equal_counts), is_reordering(after, before)
   claim nothing_helps(after, equal_counts)
-
-  prove every placed in after.free { before.free.has(placed) }
 }
 
 // In a sorted layout where no neighbors would swap, the rests rise all the way along.

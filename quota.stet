@@ -51,7 +51,6 @@ pub fn Quota.for_adding(added: Int, start: [Tally]) -> Quota? {
   share = total / start.size
   spare = total % start.size - start.count(tally => tally.count > share)
   if spare < 0 or start.any(tally => tally.count - 1 > share) { return none }
-  proof places_below_share(start, share)
   Quota { share, spare }
 }
 
@@ -67,10 +66,8 @@ pub fn Quota.for_dealing(added: Int, counts: [Int]) -> Quota {
   var share = 0, spare = added
   loop {
     invariant spare >= 0 and shortfall(share, counts) + spare == added
-    invariant 0 <= share <= counts[0] + added
     decreases counts[0] + added - share
 
-    proof raises_the_share(share, counts)
     open = counts.count(count => count <= share)
     if open > spare { return Quota { share, spare } }
     share += 1
@@ -151,13 +148,13 @@ pub fn Quota.admit_each(edit self, wanted: [Int?], edit counts: List<Int>) -> Li
 
   var admitted = List<Int?>()
   for at, wish in wanted {
-    invariant @share == old @share
     invariant has_admitted(admitted, wanted[..at], counts, old counts, @share)
     invariant @is_for(wanted.size - at + refusals(admitted), counts)
+
+    // A group that turned an item away is still full.
     invariant @only_refused_if_full(admitted, wanted[..at], counts)
 
     if wish is some(group) and @admit(counts[group]) {
-      proof takes_a_place(@share, counts, group)
       counts[group] += 1
       admitted.push(group)
     } else {

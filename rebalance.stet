@@ -38,8 +38,6 @@ pub fn narrow_gaps(edit layout: Layout, equal_counts: Bool) {
   }
 
   for _ in 0..round_limit {
-    invariant only_improves(layout, sorted, equal_counts)
-
     if not pair_off(edit layout, equal_counts) { return }
   }
 }
@@ -58,9 +56,6 @@ fn pair_off(edit layout: Layout, equal_counts: Bool) -> Bool {
 
   var light = 0, heavy = order.size - 1, widest = 0
   while light < heavy {
-    invariant only_improves(layout, old layout, equal_counts)
-    invariant layout.free.size == old layout.free.size
-    invariant 0 <= light and heavy < order.size
     decreases heavy - light
 
     (giver, taker) = (order[heavy], order[light])

@@ -4,7 +4,7 @@
 part proofs/weightless
 
 import ./layout { Layout, Placed, Tally, total_count }
-import ./quota { Quota, are_even, are_groups, refusals, shortfall, takes_a_place, times_named }
+import ./quota { Quota, are_even, are_groups, refusals, shortfall, times_named }
 
 // The fields are in the order that decides which group gets the next item. `others` is a tally of
 // the group's items that weigh something.
@@ -86,7 +86,6 @@ pub fn share_out(edit layout: Layout, items: [Int], homes: [Int?]) {
     layout.place(Placed { item, weight: 0, group: groups[at] })
   }
 
-  prove added_groups(layout, old layout) == groups
   proof is_even_in_the_layout(layout, old layout, start, groups, items)
 }
 
@@ -98,9 +97,7 @@ fn pinned_counts(layout: Layout) -> List<Int> {
   claim never panics
 
   var counts = List.filled(layout.tallies.size, 0)
-  for at, placed in layout.pinned {
-    invariant every g, count in counts { count == weightless_in(layout.pinned[..at], g) }
-
+  for placed in layout.pinned {
     if placed.weight == 0 { counts[placed.group] += 1 }
   }
 

@@ -30,7 +30,6 @@ proof fn admitted_even_out(limit: Quota, homes: [Int?], counts: [Int], start: [T
   claim every tallies: List<Tally> {
     if has_counted(tallies, homes, start) { can_even_out(refusals(homes), tallies) }
   } by {
-    prove tallies.map(tally => tally.count) == counts
     quota.places_even_out(limit, refusals(homes), tallies)
   }
 }
@@ -166,6 +165,4 @@ proof fn still_none_made_way(
   require lines_up(placements, items), describes(division, placements, layout.tallies)
   require none_made_way(layout, items)
   claim none_makes_way_for_its_equal(division, items)
-
-  prove every at, item in items { item.pin is not none or layout.free.has(placements[at]) }
 }

@@ -41,21 +41,6 @@ pub proof fn no_places_means_equal(quota: Quota, counts: [Int]) {
   claim are_within_one(counts)
 }
 
-proof fn raises_the_share(share: Int, counts: [Int]) {
-  claim shortfall(share + 1, counts)
-    == shortfall(share, counts) + counts.count(count => count <= share)
-  claim every count in counts { share + 1 - count <= shortfall(share + 1, counts) }
-}
-
-pub proof fn takes_a_place(share: Int, counts: [Int], g: Int) {
-  require 0 <= g < counts.size
-
-  spec after = counts.with_item_at(g, counts[g] + 1)
-  claim shortfall(share, after) == shortfall(share, counts) - Int(counts[g] < share)
-  claim after.count(count => count <= share)
-    == counts.count(count => count <= share) - Int(counts[g] == share)
-}
-
 pub proof fn places_even_out(quota: Quota, left: Int, tallies: [Tally]) {
   require quota.has_places(left, tallies.map(tally => tally.count))
   require every tally in tallies { tally.count >= 0 }
@@ -77,9 +62,6 @@ proof fn named_add_up(groups: [Int?], group_count: Int) {
     == groups.size - refusals(groups)
 
   named = groups.filter(group => group is not none)
-  prove every g in 0..group_count {
-    times_named(groups, g) == named.sum(group => if (group else 0) == g { 1 } else { 0 })
-  }
 
   sums.subtotals_add_up(
     named,
@@ -90,40 +72,12 @@ proof fn named_add_up(groups: [Int?], group_count: Int) {
   )
 }
 
-proof fn fewer_are_admitted(admitted: [Int?], wanted: [Int?], g: Int) {
-  require admitted.size == wanted.size
-  require every at, group in admitted { group is none or group == wanted[at] }
-  claim times_named(admitted, g) <= times_named(wanted, g)
-  claim every at, wish in wanted {
-    if wish == g and admitted[at] is none { times_named(admitted, g) < times_named(wanted, g) }
-  }
-
-  if wanted.size > 0 {
-    fewer_are_admitted(admitted[..wanted.size - 1], wanted[..wanted.size - 1], g)
-  }
-}
-
 // If the places that are left could go to the groups like this, the quota has room for one at `g`.
 proof fn has_room_on_the_way(quota: Quota, counts: [Int], more: [Int], g: Int) {
   require more.size == counts.size, quota.is_for(more.sum(), counts)
   require 0 <= g < counts.size, more[g] >= 1, every extra in more { extra >= 0 }
   require every h, count in counts { counts[g] + more[g] <= count + more[h] + 1 }
   claim quota.has_room(counts[g])
-
-  raises_the_share(quota.share, counts)
-  if counts[g] > quota.share { covers_the_shortfall(quota.share + 1, counts, more) }
-  if counts[g] == quota.share {
-    covers_the_shortfall(quota.share, counts, more.with_item_at(g, 0))
-  }
-}
-
-proof fn covers_the_shortfall(share: Int, counts: [Int], more: [Int]) {
-  require more.size == counts.size, every g, count in counts { more[g] >= max(share - count, 0) }
-  claim shortfall(share, counts) <= more.sum()
-
-  if counts.size > 0 {
-    covers_the_shortfall(share, counts[..counts.size - 1], more[..counts.size - 1])
-  }
 }
 
 proof fn even_wishes_are_met(
@@ -141,13 +95,8 @@ proof fn even_wishes_are_met(
   more = range_list(0, counts.size).map(g => times_named(wanted, g) - times_named(admitted, g))
   named_add_up(wanted, counts.size)
   named_add_up(admitted, counts.size)
-  prove refusals(wanted) == 0
-  prove more.sum() == refusals(admitted)
-  prove every g in 0..counts.size { more[g] >= 0 } by { fewer_are_admitted(admitted, wanted, g) }
+  prove every g in 0..counts.size { more[g] >= 0 }
   prove every at, group in admitted { group is not none } by {
-    if group is none and wanted[at] is some(g) {
-      fewer_are_admitted(admitted, wanted, g)
-      has_room_on_the_way(quota, counts, more, g)
-    }
+    if group is none and wanted[at] is some(g) { has_room_on_the_way(quota, counts, more, g) }
   }
 }

@@ -47,10 +47,6 @@ proof fn last_figures(all: [Placed], rest: [Int], items: [Item], g: Int) {
 
   positions_add_up(items, g)
   placements_add_up(all, items, g)
-  both = all.map(placed => placed.item) + rest
-  prove load_at(both, items, g) == load_at(range_list(0, items.size), items, g)
-  prove count_at(both, items, g) == count_at(range_list(0, items.size), items, g)
-  prove weightless_at(both, items, g) == weightless_at(range_list(0, items.size), items, g)
 }
 
 proof fn homes_add_up(positions: [Int], homes: [Int?], items: [Item], g: Int) {
@@ -77,7 +73,6 @@ proof fn homes_have_equal_counts(
 
   prove every g, count in counts { count + times_named(homes, g) == last_count(items, g) } by {
     last_figures(layout.pinned, free, items, g)
-    homes_add_up(free, homes, items, g)
   }
 }
 
@@ -87,7 +82,6 @@ proof fn starts_settled(layout: Layout, items: [Item], equal_counts: Bool) {
   claim improve.nothing_helps(layout, equal_counts)
 
   all = layout.pinned + layout.free
-  prove have_stayed(all, items)
   prove is_permutation(all.map(placed => placed.item) + [], range_list(0, items.size))
   prove every g, tally in layout.tallies {
     tally.load == last_load(items, g) and tally.count == last_count(items, g)
@@ -98,19 +92,11 @@ proof fn starts_settled(layout: Layout, items: [Item], equal_counts: Bool) {
   prove every placed in layout.free { last_of(items[placed.item]) == placed.group }
 }
 
-proof fn others_have_the_load(items: [Item], g: Int) {
-  claim last_load(other_items(items), g) == last_load(items, g)
-}
-
 proof fn others_were_settled(items: [Item], group_count: Int) {
   require were_settled(items, group_count, false)
   claim were_settled(other_items(items), group_count, false)
 
-  prove every g in 0..group_count { last_load(other_items(items), g) == last_load(items, g) } by {
-    others_have_the_load(items, g)
-  }
-
-  prove every item in other_items(items) { items.has(item) }
+  prove every g in 0..group_count { last_load(other_items(items), g) == last_load(items, g) }
 }
 
 proof fn weightless_homes_are_even(between: Layout, layout: Layout, homes: [Int?], items: [Item]) {
@@ -157,11 +143,6 @@ proof fn both_kinds_stay(
   claim have_stayed(layout.free, items)
 
   others_line_up(items)
-  prove have_stayed(between.free, items)
-  groups = weightless.added_groups(layout, between)
-  prove every at, placed in layout.free {
-    at < between.free.size or placed.group == groups[at - between.free.size]
-  }
 }
 
 proof fn none_is_listed(division: Division, layout: Layout, placements: [Placed], items: [Item]) {
@@ -171,9 +152,7 @@ proof fn none_is_listed(division: Division, layout: Layout, placements: [Placed]
   require every item in items { item.pin is none or item.pin == item.last_group }
   claim division.moved.is_empty()
 
-  prove have_stayed(layout.pinned + layout.free, items)
   prove have_stayed(placements, items)
-  prove every at, item in items { item.last_group == division.group_of[at] }
 }
 
 spec fn positions_in(group_of: [Int], g: Int) -> [Int] {
@@ -201,7 +180,6 @@ proof fn lists_its_positions(division: Division, items: [Item], g: Int) {
   claim division.groups[g].items == positions_in(division.group_of, g)
 
   positions_are_listed_once(division.group_of, g, items.size)
-  prove is_permutation(division.groups[g].items, positions_in(division.group_of, g))
   permutation_sorted(division.groups[g].items, positions_in(division.group_of, g), (a, b) => a < b)
 }
 
@@ -280,7 +258,6 @@ proof fn is_accepted_again(
   claim again.sum(item => item.weight) == items.sum(item => item.weight)
   claim not equal_counts or meets_pins_and_counts(first.group_of, again, group_count)
 
-  prove again.map(item => item.weight) == items.map(item => item.weight)
   prove every g, group in first.groups { first.group_of.count_of(g) == group.items.size } by {
     lists_its_positions(first, items, g)
   }
@@ -298,10 +275,6 @@ proof fn is_the_same_again(first: Division, second: Division, items: [Item], aga
   require is_handed_back(again, items, first), second.groups.size == first.groups.size
   require lists_what_moved(second, again), second.moved.is_empty()
   claim is_repeated(second, first)
-
-  prove every at, g in first.group_of { second.group_of[at] == g } by {
-    prove not second.moved.has(at)
-  }
 
   prove second.group_of == first.group_of
   prove every g, group in first.groups { second.groups[g] == group } by {

@@ -55,11 +55,6 @@ proof fn deals_one(quota: Quota, before: [Int], left: Int, now: [Int], g: Int) {
   require 0 <= g < now.size, every count in now { now[g] <= count }
   claim can_deal(quota, before, left - 1, now.with_item_at(g, now[g] + 1))
   claim quota.has_room(before[g])
-
-  one_has_room(quota, before, left, now)
-  takes_a_place(quota.share, now, g)
-  prove if now[g] == quota.share { shortfall(quota.share, now) == 0 }
-  prove if now[g] < quota.share { shortfall(quota.share, now) >= 1 }
 }
 
 proof fn all_are_dealt(quota: Quota, start: [Int], before: [Int], now: [Int], groups: [Int]) {
@@ -68,9 +63,6 @@ proof fn all_are_dealt(quota: Quota, start: [Int], before: [Int], now: [Int], gr
   require every g, count in now { count == start[g] + groups.count_of(g) }
   require every g in groups { 0 <= g < start.size }
   claim is_even_share(groups, start)
-
-  prove every count in now { count >= quota.share }
-  prove every given in groups { groups.count_of(given) >= 1 }
 }
 
 // The items that were added to `before` are in these groups.
@@ -93,13 +85,10 @@ proof fn is_even_in_the_layout(
   claim is_shared_evenly(layout)
 
   added = layout.free[before.free.size..]
-  prove layout.free == before.free + added
   prove added.map(placed => placed.group) == groups
-  prove every placed in added { placed.weight == 0 }
   prove every g in 0..start.size {
     weightless_in(layout.pinned + layout.free, g) == start[g] + groups.count_of(g)
   } by {
-    prove weightless_in(before.free, g) == 0
     prove weightless_in(added, g) == groups.count_of(g)
   }
 }
