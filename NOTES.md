@@ -20,7 +20,7 @@ None.
 14. If an unpinned item left a group, no unpinned item of the same weight came into that group.
 
 ## Other rules that a user would notice
-- With equal counts and pins, differencing first fills every group to the count of the fullest, greedily and with the lightest items, and only differences the rest.
+- With equal counts, and items that are pinned or stay in their last groups, differencing first fills every group to the count of the fullest, greedily and with the lightest items, and only differences the rest.
 - With equal counts, a group that's too full gives up the unpinned items that come last in the list, and they're placed as new ones are. Moves and swaps can still bring them back.
 - A pinned item's last group, or one that's gone, changes only `moved`. If no other item has one, the groups are those of a request with no last groups.
 - Asking for more groups than items isn't an error, up to 1,000,000 groups, and nor is an empty list. Some groups are then empty.

@@ -1,5 +1,5 @@
 # evenload
-Divides weighted items among a fixed number of groups so that their loads come out even, as when a test runner wants eight machines to finish together. Items can be pinned to a group, and the groups can be held to equal head counts.
+Divides weighted items among a fixed number of groups so that their loads come out even, as when a test runner wants eight machines to finish together. Items can be pinned to a group, the groups can be held to equal head counts, and a new division can start from the last one, so that few items move.
 
 Add it to a Stet program with `stet add DIR you/evenload`, where DIR is this folder.
 
@@ -30,7 +30,7 @@ fn main() {
 gap: 0 s
 ```
 
-demo/main.stet is a longer example, with 300 tests on eight machines.
+demo/main.stet is a longer example, with 300 tests on eight machines, and a second run that starts from the first.
 
 ## The call
 `divide(items, group_count, method: :differencing, equal_counts: false)`. The last two can be left out. Weights are whole numbers, zero or more, and items and groups are numbered from 0.
@@ -49,15 +49,50 @@ Either method is followed by moves and swaps, until none brings any two groups c
 | `group_of` | For each item, the position of its group. |
 | `gap` | The heaviest load minus the lightest. A perfect division has 0, or 1 if the total doesn't divide evenly. |
 | `excess` | The heaviest load minus an even share, rounded up. No division could lighten the heaviest group by more. |
+| `moved` | The positions, in rising order, of the items that have a last group and are now in another. |
 
-It fails with a `Problem`, which prints as a sentence: `:no_groups`, `:too_many_groups`, `:negative_weight(item)`, `:pin_out_of_range(item)`, `:total_too_large` (for an Int), or `:pins_prevent_equal_counts`.
+It fails with a `Problem`, which prints as a sentence: `:no_groups`, `:too_many_groups`, `:negative_weight(item)`, `:pin_out_of_range(item)`, `:negative_last_group(item)`, `:total_too_large` (for an Int), or `:pins_prevent_equal_counts`.
 
 There are too many groups when their count is both over 1,000,000 and over the number of items. That limit is fixed.
+
+## Starting from the last division
+Give each item the group that it was in last time, and most will stay there. An item without a `last_group` is new.
+
+```stet
+var next = List.filled_by(items.size, at => Item { ..items[at], last_group: plan.group_of[at] })
+next.push(Item { weight: 30 })
+second = divide(next, 2)  // second.moved lists the items that changed group.
+```
+
+By either method, with or without equal counts:
+- A last group is only a preference. Every other promise still holds, and the item can be moved or swapped unless it's pinned.
+- If every item has a last group, and leaving them all there keeps those promises, nothing moves.
+- A pin wins over a last group. If they differ, the item is listed as moved.
+- A last group of `group_count` or more is gone. Its items are placed as new ones are, and listed as moved. New items are placed by your method, around those that have a place.
+- Last groups never prevent equal counts. A group that's too full gives items up.
+- An item never makes way for its equal. If an unpinned item left a group, no unpinned item of the same weight came into it.
+- A negative last group is refused, even on a pinned item.
+
+**The price is that the gap can be larger than a fresh start would give,** and it stays so for as long as no single move or swap helps. Weights of 9 and 9 in one group, with 7, 7, 4 and 4 in the other, keep their gap of 4, though a fresh start gives 0. If the gap matters more than the moves, leave the last groups out.
+
+Few items move, though not always the fewest possible. test/reruns.stet draws 101 suites of 400 tests, timed like the demo's but unpinned, and divides each among eight machines. These are the medians for the run after a change, by whichever method did worse. The gap is given as a part of an even share.
+
+| The change | Tests moved | Gap | Tests moved, with equal counts | Gap |
+|-|-:|-:|-:|-:|
+| One test is added | 30 | 0.0003% | 30 | 0.0003% |
+| One test is removed | 31 | 0.0003% | 30 | 0.0003% |
+| Every time changes by up to 2% | 37 | 0.0003% | 38 | 0.0003% |
+| The last of 50 such changes, each starting from the run before | 38 | 0.0003% | 39 | 0.0003% |
+| A machine is added | 75 | 0.0029% | 95 | 0.0004% |
+| A machine is taken away | 73 | 0.0002% | 90 | 0.0002% |
+
+With only a few items to a group, even a small change can move most of them, since every pair of groups still has to be evened out.
 
 ## Items that weigh nothing
 A weight of 0 can stand for one that you don't know yet. Without equal counts, by either method:
 - The other items are divided exactly as if the unpinned weightless ones weren't in the list.
-- Then each unpinned weightless item, in the order of your list, goes to the group that has the fewest weightless items so far. Pinned weightless items count, wherever they are in the list.
+- Then, going down your list, each unpinned weightless item stays in its last group if an even share is still possible with it there. That means that no group with an unpinned weightless item ends up with two more weightless items than another.
+- Each of the rest, in the order of your list, goes to the group that has the fewest weightless items so far. Those that are pinned or that stayed count, wherever they are in the list.
 - If groups tie, it goes to the lightest of them, by the loads in the result. If they still tie, it goes to the one with the fewest items so far, and then to the lowest numbered.
 
 So weights of 5, 4 and 3 with thirty zeros give three groups of 11 items. **Even the heaviest group takes its share,** so if you can estimate a weight, give the estimate.
@@ -67,16 +102,18 @@ With equal counts this rule doesn't apply, and weightless items are divided alon
 ## Speed
 Hundreds of items take under a millisecond. A million take up to about a second in 8 groups, and up to about 10 seconds in 300,000, on the inputs in test/large.stet.
 
+With last groups, a million items in 8 groups take up to about 3 seconds, even if all were last in one. With many more groups, last groups that are far from even can be much slower than none. A million items that were all in one group took up to 23 seconds to spread over 1,000 groups, and up to 4 minutes over 300,000.
+
 **With thousands of groups and only a few items in each, the time can grow with the square of the items.** Evenly spaced weights are among the slow inputs. In slow/many_rounds.stet, with two items to a group, 12,500 items take under a second and 100,000 take over a minute. The number of rounds of swaps has no useful proved limit, so limit the size of a request that comes from outside.
 
 Memory grows with the items plus the groups, empty ones included.
 
 ## What's proved
-The exact words are the claims on `divide` and `weightless_items_move_no_others`, and promises.stet. They cover both methods, and none rests on a check at run time.
+The exact words are the claims on `divide`, `weightless_items_move_no_others` and `a_division_that_is_handed_back_stays`, and promises.stet. They cover both methods and any last groups, and none rests on a check at run time.
 
 **Every call** comes to an end, and none panics or overflows, even if the weights add up to the largest Int.
 
-**A request is refused** exactly when it has no groups, too many groups, a negative weight, a pin out of range or too large a total, or asks for equal counts when no way of dividing the items has them and keeps the pins. The `Problem` is one that the request really has, and the first in the order that NOTES.md gives.
+**A request is refused** exactly when it has no groups, too many groups, a negative weight, a pin out of range, a negative last group or too large a total, or asks for equal counts when no way of dividing the items has them and keeps the pins. The `Problem` is one that the request really has, and the first in the order that NOTES.md gives.
 
 **In every division that's returned:**
 - There are as many groups as you asked for, and each item is in exactly one. Each group lists its items in rising order.
@@ -86,6 +123,10 @@ The exact words are the claims on `divide` and `weightless_items_move_no_others`
 - No move of a free item, and no swap of two, would bring the two groups that it's between closer together. That holds for every pair of groups, including the heaviest and the lightest. With equal counts, only moves to a group with fewer items are permitted.
 - Each load is the sum of its items' weights. `gap` is the heaviest load minus the lightest, and `excess` is the heaviest minus an even share.
 - No other division could lighten the heaviest group by more than `excess`, even one that ignored pins and counts.
+- `moved` lists exactly the items that have a last group and aren't in it, in rising order.
+- If an unpinned item left a group, no unpinned item of the same weight came into it.
+
+**Nothing moves** if every item has a last group, and leaving them all there keeps the promises above. So if you hand a division back as the last groups, and change nothing else, the request succeeds and you get that division again.
 
 **Without equal counts, adding unpinned weightless items** anywhere in your list moves no other item.
 
@@ -98,7 +139,9 @@ The exact words are the claims on `divide` and `weightless_items_move_no_others`
 **Only tested:**
 - That the two methods follow their descriptions. Each is compared with a plain version, with and without pins and equal counts.
 - That `divide` hands the method its items heaviest first and starts from its answer, and that the defaults are differencing and any counts. evenload.tests has worked examples that tell these apart.
-- That weightless items are shared out in the order of your list, and how their ties are broken.
+- How few items move when some have to, and how small the gap is then. The proofs would allow nearly all of them to move.
+- That new items are placed around those that stay, and that an item whose group is gone is placed as a new one.
+- Which weightless items stay when not all can, that the rest are shared out in the order of your list, and how their ties are broken.
 - The sentence that a `Problem` prints as.
 
-Beside the proofs, tests/rules.tests checks whole divisions by trying every move and swap, and test/large.stet checks the rules on 100,000 items.
+Beside the proofs, tests/rules.tests checks whole divisions by trying every move and swap, and test/large.stet checks the rules on 100,000 items. With last groups, it checks them on 20,000 and on a million.

@@ -82,6 +82,7 @@ Problem is Shown {
 
 // Divides the items among `group_count` groups. The same request always gives the same division.
 // With `equal_counts`, the groups' sizes differ by at most one, counting their pinned items.
+// Items that have a last group start there, and few are moved.
 pub fn divide(
   items: [Item],
   group_count: Int,
