@@ -2,7 +2,7 @@
 
 pub module
 
-part promises, proofs/evenload, proofs/homes, proofs/others, proofs/staying
+part promises, sticky, proofs/evenload, proofs/homes, proofs/others, proofs/staying
 
 import ./choice { counts_after, is_placeable, places_each }
 import ./differencing
@@ -29,6 +29,10 @@ pub data Item {
   // The group that this item was in last time, which it prefers to stay in. An item without one is
   // new, and so is one whose group is gone.
   last_group: Int? = none,
+
+  // Keeps an unpinned item in its last group, even if moving it would even out the loads. It only
+  // leaves if that group is gone, or if equal counts leave no room for it.
+  sticky: Bool = false,
 }
 
 // How the items are divided at first. Either way, moves and swaps then improve the result.
@@ -134,6 +138,22 @@ pub fn divide(
   if group_count < 1 { fail :no_groups }
   if group_count > max(group_limit, items.size) { fail :too_many_groups }
   total = checked_total(items, group_count)
+  if not items.any(item => item.sticky) {
+    return divide_unmarked(items, total, group_count, method, equal_counts)
+  }
+
+  pinned = with_sticky_pinned(items, group_count, equal_counts)
+  divide_unmarked(pinned, total, group_count, method, equal_counts)
+}
+
+// Divides items that have been checked, and of which none is sticky. `total` is their weight.
+fn divide_unmarked(
+  items: [Item],
+  total: Int,
+  group_count: Int,
+  method: Method,
+  equal_counts: Bool,
+) -> Division fails Problem {
   layout = if equal_counts or not items.any(is_shared_out) {
     settled_layout(items, group_count, method, equal_counts)
   } else {

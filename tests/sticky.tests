@@ -1,0 +1,94 @@
+// Worked examples of sticky items, by both methods.
+
+import evenload { Division, Item, Method, divide }
+
+fn was_in(last_group: Int, weight: Int) -> Item { Item { weight, last_group } }
+
+fn stuck_in(last_group: Int, weight: Int) -> Item { Item { weight, last_group, sticky: true } }
+
+fn loads(division: Division) -> List<Int> { division.groups.map(group => group.load) }
+
+test "sticky items stay, though a swap would close the gap" {
+  (method, equal_counts) = (each(Method.all), each(false, true))
+  items = [stuck_in(0, 8), stuck_in(0, 7), was_in(1, 2), was_in(1, 1)]
+  division = divide(items, 2, method, equal_counts)
+  expect division.moved == [] and loads(division) == [15, 3]
+  expect division.gap == 12 and division.excess == 6
+  expect divide(items.map(item => Item { ..item, sticky: false }), 2, method, equal_counts).gap == 0
+}
+
+test "the other items are swapped around a sticky one" {
+  (method, equal_counts) = (each(Method.all), each(false, true))
+  light = [was_in(1, 2), was_in(1, 1)]
+  first = divide([stuck_in(0, 8), was_in(0, 7)] + light, 2, method, equal_counts)
+  expect first.group_of == [0, 1, 1, 0] and first.moved == [1, 3]
+
+  second = divide([was_in(0, 8), stuck_in(0, 7)] + light, 2, method, equal_counts)
+  expect second.group_of == [1, 0, 0, 1] and second.moved == [0, 2]
+}
+
+test "a new group takes the items that aren't sticky" {
+  items =
+    List.filled(2, stuck_in(0, 4)) + [was_in(0, 4), was_in(1, 4)] + List.filled(2, stuck_in(1, 4))
+  division = divide(items, 3, each(Method.all), each(false, true))
+  expect division.group_of == [0, 0, 2, 2, 1, 1] and division.moved == [2, 3]
+}
+
+test "a sticky item that's new, or whose group is gone, is placed like any new one" {
+  items = [stuck_in(0, 6), was_in(1, 4), stuck_in(2, 3), Item { weight: 1, sticky: true }]
+  division = divide(items, 2, each(Method.all), each(false, true))
+  expect division.group_of == [0, 1, 1, 0] and division.moved == [2]
+}
+
+test "a pin wins over a sticky item's last group" {
+  items = [Item { ..stuck_in(0, 5), pin: 1 }, was_in(1, 5)]
+  division = divide(items, 2, each(Method.all), each(false, true))
+  expect division.group_of == [1, 0] and division.moved == [0, 1]
+}
+
+test "sticky weightless items count toward their group's share, as pinned ones do" {
+  items = List.filled(2, was_in(0, 0)) + List.filled(3, stuck_in(0, 0))
+  division = divide(items, 2, each(Method.all), each(false, true))
+  expect division.group_of == [1, 1, 0, 0, 0] and division.moved == [0, 1]
+}
+
+test "a sticky item's negative last group is refused" {
+  items = [was_in(0, 1), stuck_in(-1, 1)]
+  expect divide(items, 2, each(Method.all), each(false, true)) fails :negative_last_group(1)
+}
+
+test "sticky items only leave a crowded group for equal counts, and the last in the list go" {
+  (weight, method) = (each(0, 1), each(Method.all))
+  items = List.filled(4, stuck_in(0, weight))
+  expect divide(items, 2, method).moved == []
+  expect divide(items, 2, method, equal_counts: true).group_of == [0, 0, 1, 1]
+}
+
+test "the sticky items that keep their places aren't swapped for one that had to leave" {
+  items = [stuck_in(0, 9), stuck_in(0, 8), stuck_in(0, 1), was_in(1, 1)]
+  division = divide(items, 2, each(Method.all), equal_counts: true)
+  expect division.moved == [2] and loads(division) == [17, 2]
+}
+
+test "a sticky item that had to leave is swapped like any other" {
+  items = List.filled(3, stuck_in(0, 5)) + [was_in(1, 9), was_in(2, 1), was_in(2, 2)]
+  division = divide(items, 3, each(Method.all), equal_counts: true)
+  expect division.groups[0].items == [0, 1] and loads(division).sorted() == [7, 10, 10]
+}
+
+test "a spare place goes to a sticky item before an earlier one that isn't" {
+  items = List.filled(3, was_in(0, 1)) + List.filled(3, stuck_in(1, 1)) + [was_in(2, 1)]
+  expect divide(items, 3, each(Method.all), equal_counts: true).group_of == [0, 0, 2, 1, 1, 1, 2]
+}
+
+test "pinned items get their places before sticky ones, and only pins prevent equal counts" {
+  (method, pinned) = (each(Method.all), Item { weight: 1, pin: 0 })
+  items = [stuck_in(0, 1), was_in(1, 1), pinned, pinned]
+  expect divide(items, 2, method, equal_counts: true).group_of == [1, 1, 0, 0]
+  expect divide(
+    [stuck_in(1, 1), pinned, pinned, pinned],
+    2,
+    method,
+    equal_counts: true,
+  ) fails :pins_prevent_equal_counts
+}
