@@ -80,6 +80,27 @@ fn can_be_met(request: Request) -> Bool {
   is_permitted(request, groups)
 }
 
+// Pins each sticky item to its last group, going down the list, unless the request could then no
+// longer be met. No item keeps its mark.
+fn with_pins_for_marks(request: Request) -> Request {
+  var pinned = Request {
+    ..request,
+    items: request.items.map(item => Item { ..item, sticky: false }),
+  }
+
+  for at, item in request.items {
+    if not item.sticky or has_no_home(item, request.group_count) { continue }
+    pinned.items[at].pin = item.last_group
+    if not can_be_met(pinned) { pinned.items[at].pin = none }
+  }
+
+  pinned
+}
+
+fn has_no_home(item: Item, group_count: Int) -> Bool {
+  item.pin is not none or not (item.last_group is some(last) and last < group_count)
+}
+
 // Returns the groups as they'd be if an item moved from one to another.
 fn after_move(groups: [List<Int>], item: Int, from: Int, to: Int) -> List<List<Int>> {
   var changed = copy groups
@@ -141,9 +162,10 @@ fn expect_rules_hold(request: Request) {
   expect_none_made_way_for_its_equal(request, division)
 
   groups = division.groups.map(group => group.items)
-  expect is_permitted(request, groups)
-  expect not could_be_improved(request, groups)
-  if could_all_stay(request) { expect division.moved == [] }
+  pinned = with_pins_for_marks(request)
+  expect is_permitted(pinned, groups)
+  expect not could_be_improved(pinned, groups)
+  if could_all_stay(pinned) { expect division.moved == [] }
 }
 
 type GroupCount = Int where 1 <= it <= 6
@@ -247,7 +269,9 @@ test "a division that's handed back as the last groups is returned again" (
   seed: u32,
   group_count: GroupCount,
 ) {
-  for request in each_request_with_last_groups(seed, group_count).filter(can_be_met) {
+  requests =
+    each_request_with_last_groups(seed, group_count) + each_sticky_request(seed, group_count)
+  for request in requests.filter(can_be_met) {
     first = answer(request)
     items = List.filled_by(request.items.size, at => {
       Item { ..request.items[at], last_group: first.group_of[at] }
@@ -280,6 +304,74 @@ test "a last group that's gone, or a pinned item's, changes no item's group" (
     })
 
     expect answer(request).groups == answer(Request { ..request, items }).groups
+  }
+}
+
+// The same requests, with anything from a quarter to all of their items marked as sticky.
+fn each_sticky_request(seed: u32, group_count: Int) -> List<Request> {
+  var rng = random.new(Int(seed) + 1), requests = each_request_with_last_groups(seed, group_count)
+  for edit request in requests {
+    quarters = 1 + rng.below(4)
+    for edit item in request.items { item.sticky = rng.below(4) < quarters }
+  }
+
+  requests
+}
+
+test "the rules hold whichever items are sticky" (seed: u32, group_count: GroupCount) {
+  for request in each_sticky_request(seed, group_count) { expect_rules_hold(request) }
+}
+
+// Each weight is 0, 1 or 3, each last group is one of two, and each item may be sticky.
+test "the rules hold for every request of four small items that may be sticky" {
+  set_time_limit(120s)
+  (group_count, method, equal_counts) = (each(2, 3), each(Method.all), each(false, true))
+  choices = [0, 1, 3].flat_map(weight => {
+    List.filled_by(4, k => Item { weight, last_group: k % 2, sticky: k >= 2 })
+  })
+
+  n = choices.size
+  for code in 0..n.pow(4) {
+    items = List.filled_by(4, digit => choices[code / n.pow(digit) % n])
+    expect_rules_hold(Request { items, group_count, method, equal_counts })
+  }
+}
+
+test "the other items are divided around a sticky one as around a pinned one" (
+  seed: u32,
+  group_count: GroupCount,
+) {
+  for request in each_sticky_request(seed, group_count).filter(can_be_met) {
+    expect answer(request) == answer(with_pins_for_marks(request))
+  }
+}
+
+test "the weights never decide which sticky items stay" (seed: u32, group_count: GroupCount) {
+  for request in each_sticky_request(seed, group_count).filter(can_be_met) {
+    alike = Request { ..request, items: request.items.map(item => Item { ..item, weight: 1 }) }
+    expect sticky_leavers(request) == sticky_leavers(alike)
+    if not request.equal_counts { expect sticky_leavers(request) == [] }
+  }
+}
+
+fn sticky_leavers(request: Request) -> List<Int> {
+  answer(request).moved.filter(at => {
+    request.items[at].sticky and not has_no_home(request.items[at], request.group_count)
+  })
+}
+
+test "the mark changes nothing on an item that's pinned, that's new or whose group is gone" (
+  seed: u32,
+  group_count: GroupCount,
+) {
+  requests =
+    each_request_with_last_groups(seed, group_count) + each_sticky_request(seed, group_count)
+  for request in requests.filter(can_be_met) {
+    items = request.items.map(item => {
+      if has_no_home(item, group_count) { Item { ..item, sticky: not item.sticky } } else { item }
+    })
+
+    expect answer(request) == answer(Request { ..request, items })
   }
 }
 
