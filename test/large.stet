@@ -63,14 +63,35 @@ fn crowds_weightless_items(items: [Item], division: Division) -> Bool {
 }
 
 fn made_way_for_an_equal(items: [Item], division: Division) -> Bool {
-  left = Set.of(division.moved.map(at => items[at]).filter(item => item.pin is none))
+  leavers = division.moved.map(at => items[at]).filter(item => item.pin is none)
+  left = Set.of(leavers.map(item => (item.weight, item.last_group)))
   for at, item in items {
     group = division.group_of[at]
     came_in = item.pin is none and item.last_group != group
-    if came_in and left.has(Item { weight: item.weight, last_group: group }) { return true }
+    if came_in and left.has((item.weight, some(group))) { return true }
   }
 
   false
+}
+
+// Returns the items with a pin on each sticky one that's in its last group.
+fn pinned_where_stuck(items: [Item], division: Division) -> List<Item> {
+  List.filled_by(items.size, at => {
+    is_stuck = items[at].sticky and items[at].last_group == division.group_of[at]
+    if is_stuck { Item { ..items[at], pin: items[at].last_group } } else { items[at] }
+  })
+}
+
+// A sticky item may only leave a group that's filled with pinned and sticky ones.
+fn lost_a_sticky_item(held: [Item], division: Division, equal_counts: Bool) -> Bool {
+  is_full = division.groups.map(group => group.items.all(at => held[at].pin is not none))
+  held.any(item => {
+    is_loose = item.sticky and item.pin is none
+    is_loose
+      and item.last_group is some(last)
+      and last < is_full.size
+      and not (equal_counts and is_full[last])
+  })
 }
 
 fn check(items: [Item], division: Division, equal_counts: Bool) {
@@ -84,8 +105,11 @@ fn check(items: [Item], division: Division, equal_counts: Bool) {
 
   sizes = division.groups.map(group => group.items.size).sorted()
   if equal_counts and sizes[sizes.size - 1] - sizes[0] > 1 { panic("the counts aren't equal") }
-  if could_narrow_the_gap(items, division, equal_counts) { panic("an exchange was missed") }
-  if not equal_counts and crowds_weightless_items(items, division) { panic("zeros piled up") }
+
+  held = pinned_where_stuck(items, division)
+  if lost_a_sticky_item(held, division, equal_counts) { panic("a sticky item left") }
+  if could_narrow_the_gap(held, division, equal_counts) { panic("an exchange was missed") }
+  if not equal_counts and crowds_weightless_items(held, division) { panic("zeros piled up") }
   if made_way_for_an_equal(items, division) { panic("an item made way for its equal") }
 }
 
@@ -104,6 +128,10 @@ fn measure(items: [Item], group_count: Int, method: Method) -> Text {
 
 fn all_in_one_group(items: [Item]) -> List<Item> {
   items.map(item => Item { ..item, last_group: 0 })
+}
+
+fn with_marks(items: [Item], percent: Int, edit rng: random.Rng) -> List<Item> {
+  items.map(item => Item { ..item, sticky: rng.below(100) < percent })
 }
 
 fn measure_each_shape(item_count: Int, columns: fn([Item], Int) -> Text fails Problem) {
@@ -138,4 +166,17 @@ fn main() {
   Console.print("\nA million items in 8 groups, all last in one:")
   million = List.filled_by(1_000_000, at => make_item(:uniform, at, 8, edit rng))
   Console.print(measure(all_in_one_group(million), 8, :differencing))
+
+  Console.print("\nThe same, with 5% of them sticky, and then all:")
+  for percent in [5, 100] {
+    Console.print(measure(with_marks(all_in_one_group(million), percent, edit rng), 8, :greedy))
+  }
+
+  Console.print("\nHalf of them sticky, all last in one group, and then scattered:")
+  measure_each_shape(item_count else 20_003, (items, group_count) => {
+    marked = with_marks(items, 50, edit rng)
+    scattered = marked.map(item => Item { ..item, last_group: rng.below(group_count + 1) })
+    measure(all_in_one_group(marked), group_count, :greedy)
+      + measure(scattered, group_count, :differencing)
+  })
 }

@@ -1,12 +1,14 @@
 // Measures how many tests change machine when a suite is divided again after a small change. It
 // prints the medians that README.md gives, and fails if one is over its limit. It takes the number
-// of suites as an optional argument.
+// of suites as an optional argument. It also fails if a sticky test leaves a machine that's still
+// there.
 
 import evenload { Division, Item, Method, divide }
 import random
 
 const suite_size = 400
 const machine_count = 8
+const sticky_count = 20
 
 table Change      | most_moved: Int {
   test_added      | 45
@@ -17,10 +19,17 @@ table Change      | most_moved: Int {
   machine_removed | 120
 }
 
-data Options { method: Method, equal_counts: Bool }
+data Options { method: Method, equal_counts: Bool, has_sticky: Bool }
 
 fn run(items: [Item], machines: Int, options: Options) -> Division {
-  divide(items, machines, options.method, options.equal_counts)
+  division = divide(items, machines, options.method, options.equal_counts)
+  for item in division.moved.map(at => items[at]) {
+    if item.sticky and item.last_group is some(last) and last < machines {
+      panic("a sticky test moved")
+    }
+  }
+
+  division
 }
 
 // Timed like the demo's tests, in milliseconds.
@@ -44,6 +53,7 @@ fn change_times(edit items: List<Item>, edit rng: random.Rng) {
 fn rerun(seed: Int, change: Change, options: Options) -> Division {
   var rng = random.new(seed), machines = machine_count
   var items = List.filled_by(suite_size, _ => draw_test(edit rng))
+  for edit item in items[..sticky_count] { item.sticky = options.has_sticky }
   remember(edit items, run(items, machines, options))
   match change {
     :test_added => items.push(draw_test(edit rng))
@@ -69,6 +79,18 @@ fn gap_as_percent_of_share(division: Division) -> F64 {
   100.0 * F64(division.gap) / share
 }
 
+fn measure(change: Change, options: Options, suite_count: Int) {
+  reruns = List.filled_by(suite_count, seed => rerun(seed, change, options))
+  moved = reruns.map(division => division.moved.size).sorted()[suite_count / 2]
+  gap = reruns.map(gap_as_percent_of_share).sorted_by(percent => percent)[suite_count / 2]
+  counts = if options.equal_counts { "equal" } else { "any" }
+  marks = if options.has_sticky { ", {sticky_count} sticky" } else { "" }
+  label = "{change}, {options.method}, {counts} counts{marks}:"
+  Console.print("{label.pad_end(58)}{moved} moved, gap {gap.to_fixed(4)}%")
+  if moved > change.most_moved { panic("too many tests moved") }
+  if gap >= 0.1 { panic("the gap is too large") }
+}
+
 fn main() {
   suite_count = match Env.args() {
     [count] => count.to_int() else panic("the argument is a number of suites")
@@ -78,14 +100,9 @@ fn main() {
   for change in Change.all {
     for method in Method.all {
       for equal_counts in [false, true] {
-        options = Options { method, equal_counts }
-        reruns = List.filled_by(suite_count, seed => rerun(seed, change, options))
-        moved = reruns.map(division => division.moved.size).sorted()[suite_count / 2]
-        gap = reruns.map(gap_as_percent_of_share).sorted_by(percent => percent)[suite_count / 2]
-        label = "{change}, {method}, {if equal_counts { "equal" } else { "any" }} counts:"
-        Console.print("{label.pad_end(48)}{moved} moved, gap {gap.to_fixed(4)}%")
-        if moved > change.most_moved { panic("too many tests moved") }
-        if gap >= 0.1 { panic("the gap is too large") }
+        for has_sticky in [false, true] {
+          measure(change, Options { method, equal_counts, has_sticky }, suite_count)
+        }
       }
     }
   }
