@@ -2,7 +2,7 @@
 
 pub module
 
-part promises, sticky, proofs/evenload, proofs/homes, proofs/others, proofs/staying
+part promises, sticky, proofs/evenload, proofs/homes, proofs/others, proofs/staying, proofs/sticky
 
 import ./choice { counts_after, is_placeable, places_each }
 import ./differencing
@@ -107,9 +107,17 @@ pub fn divide(
   claim if succeeds { lists_items_in_rising_order(result) }
   claim if succeeds { keeps_pins(result, items) }
   claim if succeeds and equal_counts { has_sizes_within_one(result) }
-  claim if succeeds and not equal_counts { shares_out_weightless(result, items) }
-  claim if succeeds { no_move_narrows(result, items, equal_counts) }
-  claim if succeeds { no_swap_narrows(result, items) }
+  claim if succeeds and not equal_counts { keeps_pins(result, as_pinned(items, group_count)) }
+  claim if succeeds { sticky_items_only_leave_for_counts(result, items) }
+  claim if succeeds and not equal_counts {
+    shares_out_weightless(result, as_pinned(items, group_count))
+  }
+
+  claim if succeeds {
+    no_move_narrows(result, pinned_where_stuck(items, result), equal_counts)
+  }
+
+  claim if succeeds { no_swap_narrows(result, pinned_where_stuck(items, result)) }
   claim if succeeds {
     has_true_loads(result, items) and has_gap_for(result, items.sum(item => item.weight))
   }
@@ -122,12 +130,18 @@ pub fn divide(
 
   claim if succeeds { lists_what_moved(result, items) }
   claim if succeeds { none_makes_way_for_its_equal(result, items) }
-  claim if succeeds and could_all_stay(items, group_count, equal_counts) { result.moved.is_empty() }
+  claim if succeeds and could_all_stay(as_pinned(items, group_count), group_count, equal_counts) {
+    result.moved.is_empty()
+  }
 
   // This is why `weightless_items_move_no_others` holds: their groups depend on them alone.
   claim if succeeds and not equal_counts {
-    settled_layout(other_items(items), group_count, method, false) returns alone
-      and groups_of_others(result, items) == groups_in(alone)
+    settled_layout(
+      other_items(as_pinned(items, group_count)),
+      group_count,
+      method,
+      false,
+    ) returns alone and groups_of_others(result, as_pinned(items, group_count)) == groups_in(alone)
   }
 
   // Differencing may use the greedy method too, to fill the places beside the pinned items.
@@ -138,12 +152,19 @@ pub fn divide(
   if group_count < 1 { fail :no_groups }
   if group_count > max(group_limit, items.size) { fail :too_many_groups }
   total = checked_total(items, group_count)
+  proof others_can_be_divided_as_pinned(items, group_count)
   if not items.any(item => item.sticky) {
-    return divide_unmarked(items, total, group_count, method, equal_counts)
+    division = divide_unmarked(items, total, group_count, method, equal_counts)
+    proof nothing_to_pin(items, group_count, equal_counts)
+    proof holds_with_the_marks(division, items, items, group_count, equal_counts)
+    return division
   }
 
   pinned = with_sticky_pinned(items, group_count, equal_counts)
-  divide_unmarked(pinned, total, group_count, method, equal_counts)
+  proof can_still_be_divided(pinned, items, group_count)
+  division = divide_unmarked(pinned, total, group_count, method, equal_counts)
+  proof holds_with_the_marks(division, pinned, items, group_count, equal_counts)
+  division
 }
 
 // Divides items that have been checked, and of which none is sticky. `total` is their weight.
@@ -154,6 +175,29 @@ fn divide_unmarked(
   method: Method,
   equal_counts: Bool,
 ) -> Division fails Problem {
+  proved require can_be_divided(items, group_count) and total == items.sum(item => item.weight)
+  claim if fails problem {
+    equal_counts
+      and problem == :pins_prevent_equal_counts
+      and pins_rule_out_equal_counts(items, group_count)
+  }
+
+  claim if pins_fit(items, group_count) { succeeds }
+  claim if succeeds {
+    keeps_unmarked_promises(result, items, group_count, equal_counts)
+  }
+
+  claim if succeeds and not equal_counts {
+    settled_layout(other_items(items), group_count, method, false) returns alone
+      and groups_of_others(result, items) == groups_in(alone)
+  }
+
+  claim if succeeds and method == :differencing { differencing.choose_groups called }
+  claim if succeeds and method == :greedy { greedy.choose_groups called }
+  claim if method == :greedy { differencing.choose_groups never called }
+  claim never panics
+  claim terminates
+
   layout = if equal_counts or not items.any(is_shared_out) {
     settled_layout(items, group_count, method, equal_counts)
   } else {
@@ -177,21 +221,24 @@ fn divide_unmarked(
     none_is_listed(division, layout, placements, items)
   }
 
-  proof no_rival_gains_more(division, items)
   division
 }
 
 // Without equal counts, adding unpinned weightless items anywhere in a list moves no other item.
+// Those that stick to a group count as pinned.
 pub proof fn weightless_items_move_no_others(
   a: [Item],
   b: [Item],
   group_count: Int,
   method: Method,
 ) {
-  require other_items(a) == other_items(b)
+  spec (held_a, held_b) = (as_pinned(a, group_count), as_pinned(b, group_count))
+
+  require other_items(held_a) == other_items(held_b)
+
   claim if divide(a, group_count, method) returns of_a
       and divide(b, group_count, method) returns of_b {
-    groups_of_others(of_a, a) == groups_of_others(of_b, b)
+    groups_of_others(of_a, held_a) == groups_of_others(of_b, held_b)
   }
 }
 
@@ -213,7 +260,13 @@ pub proof fn a_division_that_is_handed_back_stays(
   if divide(items, group_count, method, equal_counts) returns first
       and is_handed_back(again, items, first) {
     is_accepted_again(first, items, again, group_count, equal_counts)
-    kept_promises_let_all_stay(first, items, again, equal_counts)
+    is_held_again(first, items, again, equal_counts)
+    kept_promises_let_all_stay(
+      first,
+      pinned_where_stuck(items, first),
+      as_pinned(again, group_count),
+      equal_counts,
+    )
     if divide(again, group_count, next_method, equal_counts) returns second {
       is_the_same_again(first, second, items, again)
     }
@@ -300,7 +353,7 @@ fn with_weightless_last(items: [Item], group_count: Int, method: Method) -> Layo
 fn settled_layout(items: [Item], group_count: Int, method: Method, equal_counts: Bool) -> Layout
     fails Problem {
   proved require can_be_divided(items, group_count)
-  claim equal_counts or succeeds
+  claim if not equal_counts or pins_fit(items, group_count) { succeeds }
   claim if fails problem {
     problem == :pins_prevent_equal_counts and pins_rule_out_equal_counts(items, group_count)
   }
@@ -346,7 +399,7 @@ fn first_layout(
   has_homes: Bool,
 ) -> Layout fails Problem {
   proved require can_be_divided(items, group_count)
-  claim equal_counts or succeeds
+  claim if not equal_counts or pins_fit(items, group_count) { succeeds }
   claim if fails problem {
     problem == :pins_prevent_equal_counts and pins_rule_out_equal_counts(items, group_count)
   }

@@ -83,6 +83,49 @@ pub spec fn keeps_pins(division: Division, items: [Item]) -> Bool {
   }
 }
 
+// Whether the mark applies: the item is unpinned, and has a last group that isn't gone.
+pub spec fn sticks(item: Item, group_count: Int) -> Bool {
+  item.sticky and item.pin is none and 0 <= last_of(item) < group_count
+}
+
+// The item without its mark, and perhaps pinned to its last group instead.
+pub spec fn without_mark(item: Item, gets_pin: Bool) -> Item {
+  Item { ..item, pin: if gets_pin { item.last_group } else { item.pin }, sticky: false }
+}
+
+// The terms below only know of pins. A claim gives them one of these two lists where a sticky item
+// counts as pinned. The lists only differ if equal counts made a sticky item leave.
+pub spec fn as_pinned(items: [Item], group_count: Int) -> [Item] {
+  items.map(item => without_mark(item, sticks(item, group_count)))
+}
+
+pub spec fn pinned_where_stuck(items: [Item], division: Division) -> [Item] {
+  range_list(0, items.size).map(at => {
+    item = items.get(at) else Item { weight: 0 }
+    without_mark(
+      item,
+      sticks(item, division.groups.size) and item.last_group == division.group_of.get(at),
+    )
+  })
+}
+
+// If a sticky item left, no way of dividing the items has equal counts, keeps the pins, and keeps
+// it in its last group along with the sticky items that stayed.
+pub spec fn sticky_items_only_leave_for_counts(division: Division, items: [Item]) -> Bool {
+  group_count = division.groups.size
+  every at, item in items {
+    if sticks(item, group_count) and item.last_group != division.group_of.get(at) {
+      has_no_room(at, last_of(item), pinned_where_stuck(items, division), group_count)
+    }
+  }
+}
+
+pub spec fn has_no_room(at: Int, group: Int, items: [Item], group_count: Int) -> Bool {
+  every rival: List<Int> {
+    not (meets_pins_and_counts(rival, items, group_count) and rival.get(at) == group)
+  }
+}
+
 // `moved` has the items that aren't in their last group and no others, in rising order.
 pub spec fn lists_what_moved(division: Division, items: [Item]) -> Bool {
   division.moved == moved_among(division.group_of, items, items.size)
@@ -302,6 +345,7 @@ pub spec fn is_handed_back(again: [Item], items: [Item], division: Division) -> 
   again.size == items.size and every at, item in again {
     item.weight == items[at].weight
       and item.pin == items[at].pin
+      and item.sticky == items[at].sticky
       and item.last_group == division.group_of.get(at)
   }
 }

@@ -5,6 +5,17 @@ part of evenload
 // Returns the items with no marks, and with a pin on each sticky one that can stay in its home.
 fn with_sticky_pinned(items: [Item], group_count: Int, equal_counts: Bool) -> List<Item>
     fails Problem {
+  proved require can_be_divided(items, group_count)
+  claim if fails problem {
+    equal_counts
+      and problem == :pins_prevent_equal_counts
+      and pins_rule_out_equal_counts(items, group_count)
+  }
+
+  claim if succeeds { has_pins_for_marks(result, items, group_count, equal_counts) }
+  claim if succeeds and equal_counts { pins_fit(result, group_count) }
+  claim never panics
+
   unmarked = items.map(item => Item { ..item, sticky: false })
   homes = items.map(item => if item.sticky { home_of(item, group_count) } else { none })
   if equal_counts {
@@ -18,16 +29,51 @@ fn with_sticky_pinned(items: [Item], group_count: Int, equal_counts: Bool) -> Li
 // equal counts, so an item that they leave no room for stays unpinned.
 fn pinned_while_there_is_room(take items: List<Item>, homes: [Int?], group_count: Int) -> List<Item>
     fails Problem {
+  proved require can_be_divided(items, group_count) and homes.size == items.size
+  proved require are_groups(homes, group_count)
+  proved require every at, home in homes { home is none or items[at].pin is none }
+  claim if fails problem {
+    problem == :pins_prevent_equal_counts and pins_rule_out_equal_counts(old items, group_count)
+  }
+
+  claim if succeeds {
+    has_gained_pins(result, old items, homes) and pins_fit(result, group_count)
+  }
+
+  claim if succeeds {
+    every at, home in homes {
+      if home is some(group) and result[at].pin is none {
+        has_no_room(at, group, result, group_count)
+      }
+    }
+  }
+
+  claim never panics
+
   var layout = Layout.new(group_count)
   free = place_pinned(edit layout, items)
-  var quota = Quota.for_adding(free.size, layout.tallies) else fail :pins_prevent_equal_counts
+  var quota = Quota.for_adding(free.size, layout.tallies) else {
+    proof no_quota_means_no_division(items, layout.tallies, free.size)
+    fail :pins_prevent_equal_counts
+  }
+
   var counts = layout.tallies.map(tally => tally.count)
   for at, home in homes {
+    invariant has_gained_pins(items, old items, homes) and items[at..] == (old items)[at..]
+    invariant is_quota_for(quota, counts, items, group_count)
+
+    // A group that turned an item away is still full.
+    invariant every done, wish in homes[..at] {
+      if wish is some(group) and items[done].pin is none { not quota.has_room(counts[group]) }
+    }
+
     if home is some(group) and quota.admit(counts[group]) {
       counts[group] += 1
       items[at].pin = group
     }
   }
 
+  proof a_quota_fits_the_pins(quota, counts, items, group_count)
+  proof full_groups_have_no_room(quota, counts, items, group_count)
   items
 }

@@ -73,7 +73,7 @@ proof fn named_add_up(groups: [Int?], group_count: Int) {
 }
 
 // If the places that are left could go to the groups like this, the quota has room for one at `g`.
-proof fn has_room_on_the_way(quota: Quota, counts: [Int], more: [Int], g: Int) {
+pub proof fn has_room_on_the_way(quota: Quota, counts: [Int], more: [Int], g: Int) {
   require more.size == counts.size, quota.is_for(more.sum(), counts)
   require 0 <= g < counts.size, more[g] >= 1, every extra in more { extra >= 0 }
   require every h, count in counts { counts[g] + more[g] <= count + more[h] + 1 }

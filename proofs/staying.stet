@@ -183,10 +183,19 @@ proof fn lists_its_positions(division: Division, items: [Item], g: Int) {
   permutation_sorted(division.groups[g].items, positions_in(division.group_of, g), (a, b) => a < b)
 }
 
+// Like `is_handed_back`, except that more items may be pinned where the division has them.
+spec fn is_held_back(again: [Item], items: [Item], division: Division) -> Bool {
+  again.size == items.size and every at, item in again {
+    item.weight == items[at].weight
+      and item.last_group == division.group_of.get(at)
+      and (item.pin == items[at].pin or (item.pin is not none and item.pin == item.last_group))
+  }
+}
+
 proof fn was_its_group(first: Division, items: [Item], again: [Item], g: Int) {
   require has_each_item_once(first, items), lists_items_in_rising_order(first)
   require has_true_loads(first, items),
-    is_handed_back(again, items, first),
+    is_held_back(again, items, first),
     0 <= g < first.groups.size
   claim last_load(again, g) == first.groups[g].load
   claim last_count(again, g) == first.groups[g].items.size
@@ -213,9 +222,7 @@ proof fn kept_promises_let_all_stay(
   equal_counts: Bool,
 ) {
   require has_each_item_once(first, items), lists_items_in_rising_order(first)
-  require has_true_loads(first, items),
-    is_handed_back(again, items, first),
-    keeps_pins(first, items)
+  require has_true_loads(first, items), is_held_back(again, items, first), keeps_pins(first, items)
   require no_move_narrows(first, items, equal_counts), no_swap_narrows(first, items)
   require if equal_counts {
     has_sizes_within_one(first)
