@@ -144,6 +144,27 @@ pub fn divide(
     ) returns alone and groups_of_others(result, as_pinned(items, group_count)) == groups_in(alone)
   }
 
+  // These are why the mark does no more than a pin would, and nothing where it doesn't apply.
+  claim if succeeds {
+    checked_total(items, group_count) returns total
+      and divide_unmarked(
+        pinned_where_stuck(items, result),
+        total,
+        group_count,
+        method,
+        equal_counts,
+      ) returns same
+      and same == result
+  }
+
+  claim if succeeds and equal_counts and items.any(item => item.sticky) {
+    pinned_while_there_is_room(
+      without_marks(items),
+      sticky_homes(items, group_count),
+      group_count,
+    ) returns pinned and pinned == pinned_where_stuck(items, result)
+  }
+
   // Differencing may use the greedy method too, to fill the places beside the pinned items.
   claim if succeeds and method == :differencing { differencing.choose_groups called }
   claim if succeeds and method == :greedy { greedy.choose_groups called }
@@ -269,6 +290,49 @@ pub proof fn a_division_that_is_handed_back_stays(
     )
     if divide(again, group_count, next_method, equal_counts) returns second {
       is_the_same_again(first, second, items, again)
+    }
+  }
+}
+
+// If the sticky items could be pinned to their last groups, the marks give the same division.
+pub proof fn sticky_items_act_as_pinned_ones(
+  items: [Item],
+  pinned: [Item],
+  group_count: Int,
+  method: Method,
+  equal_counts: Bool,
+) {
+  require pinned == as_pinned(items, group_count)
+  claim if divide(pinned, group_count, method, equal_counts) returns division {
+    divide(items, group_count, method, equal_counts) returns same and same == division
+  }
+
+  if divide(pinned, group_count, method, equal_counts) returns division {
+    is_accepted_with_marks(division, pinned, items, group_count, equal_counts)
+    if divide(items, group_count, method, equal_counts) returns same {
+      all_stay_if_they_can(division, same, items, group_count, equal_counts)
+    }
+  }
+}
+
+// The mark changes nothing on an item that's pinned, that's new, or whose group is gone.
+pub proof fn idle_marks_change_nothing(
+  a: [Item],
+  b: [Item],
+  group_count: Int,
+  method: Method,
+  equal_counts: Bool,
+) {
+  require only_idle_marks_differ(a, b, group_count)
+  claim if divide(a, group_count, method, equal_counts) returns division {
+    divide(b, group_count, method, equal_counts) returns same and same == division
+  }
+
+  idle_marks_are_dropped(a, b, group_count)
+  if divide(a, group_count, method, equal_counts) returns division {
+    is_accepted_with_marks(division, a, b, group_count, equal_counts)
+    if divide(b, group_count, method, equal_counts) returns same {
+      prove pinned_where_stuck(a, division) == pinned_where_stuck(b, same)
     }
   }
 }

@@ -109,6 +109,13 @@ pub spec fn pinned_where_stuck(items: [Item], division: Division) -> [Item] {
   })
 }
 
+pub spec fn only_idle_marks_differ(a: [Item], b: [Item], group_count: Int) -> Bool {
+  a.size == b.size and every at, item in a {
+    without_mark(item, false) == without_mark(b[at], false)
+      and sticks(item, group_count) == sticks(b[at], group_count)
+  }
+}
+
 // If a sticky item left, no way of dividing the items has equal counts, keeps the pins, and keeps
 // it in its last group along with the sticky items that stayed.
 pub spec fn sticky_items_only_leave_for_counts(division: Division, items: [Item]) -> Bool {

@@ -14,10 +14,19 @@ fn with_sticky_pinned(items: [Item], group_count: Int, equal_counts: Bool) -> Li
 
   claim if succeeds { has_pins_for_marks(result, items, group_count, equal_counts) }
   claim if succeeds and equal_counts { pins_fit(result, group_count) }
+  claim if succeeds and equal_counts {
+    pinned_while_there_is_room(
+      without_marks(items),
+      sticky_homes(items, group_count),
+      group_count,
+    ) returns same and same == result
+  }
+
   claim never panics
 
   unmarked = items.map(item => Item { ..item, sticky: false })
   homes = items.map(item => if item.sticky { home_of(item, group_count) } else { none })
+  prove unmarked == without_marks(items) and homes == sticky_homes(items, group_count)
   if equal_counts {
     return pinned_while_there_is_room(unmarked, homes, group_count)
   }

@@ -27,6 +27,12 @@ spec fn keeps_unmarked_promises(
     and (not could_all_stay(items, group_count, equal_counts) or division.moved.is_empty())
 }
 
+spec fn without_marks(items: [Item]) -> [Item] { items.map(item => without_mark(item, false)) }
+
+spec fn sticky_homes(items: [Item], group_count: Int) -> [Int?] {
+  items.map(item => if sticks(item, group_count) { item.last_group } else { none })
+}
+
 // Whether the pins leave enough items to even out the counts.
 spec fn pins_fit(items: [Item], group_count: Int) -> Bool {
   every start: List<Tally> {
@@ -254,4 +260,62 @@ proof fn is_held_again(first: Division, items: [Item], again: [Item], equal_coun
   claim equal_counts or held == as_pinned(items, first.groups.size)
 
   same_weights_same_loads(first, items, held)
+}
+
+// `items` has the same weights and last groups as the list that was divided, and no more pins.
+proof fn is_accepted_with_marks(
+  division: Division,
+  divided: [Item],
+  items: [Item],
+  group_count: Int,
+  equal_counts: Bool,
+) {
+  require is_well_formed(divided, group_count), division.groups.size == group_count
+  require has_each_item_once(division, divided), lists_items_in_rising_order(division)
+  require keeps_pins(division, divided), not equal_counts or has_sizes_within_one(division)
+  require items.size == divided.size,
+    every at, item in items {
+      item.weight == divided[at].weight
+        and item.last_group == divided[at].last_group
+        and (item.pin is none or item.pin == divided[at].pin)
+    }
+
+  claim is_well_formed(items, group_count)
+  claim items.sum(item => item.weight) == divided.sum(item => item.weight)
+  claim not equal_counts or meets_pins_and_counts(division.group_of, items, group_count)
+
+  if equal_counts { is_a_rival(division, items) }
+}
+
+// If a division keeps every sticky item, so does one in which they only leave for equal counts.
+proof fn all_stay_if_they_can(
+  rival: Division,
+  division: Division,
+  items: [Item],
+  group_count: Int,
+  equal_counts: Bool,
+) {
+  spec pinned = as_pinned(items, group_count)
+
+  require rival.groups.size == group_count, division.groups.size == group_count
+  require has_each_item_once(rival, pinned),
+    lists_items_in_rising_order(rival),
+    keeps_pins(rival, pinned)
+  require sticky_items_only_leave_for_counts(division, items)
+  require if equal_counts { has_sizes_within_one(rival) } else { keeps_pins(division, pinned) }
+
+  claim pinned_where_stuck(items, division) == pinned
+    and pinned_where_stuck(pinned, rival) == pinned
+
+  if equal_counts {
+    is_a_rival(rival, pinned)
+    all_have_room(rival.group_of, pinned_where_stuck(items, division), items, group_count)
+  }
+}
+
+proof fn idle_marks_are_dropped(a: [Item], b: [Item], group_count: Int) {
+  require only_idle_marks_differ(a, b, group_count)
+  claim without_marks(a) == without_marks(b)
+  claim sticky_homes(a, group_count) == sticky_homes(b, group_count)
+  claim as_pinned(a, group_count) == as_pinned(b, group_count)
 }
