@@ -80,6 +80,7 @@ pub fn share_out(edit layout: Layout, items: [Int], homes: [Int?]) {
   prove start == pinned_weightless(layout)
   groups = choose_groups(homes, start, layout.tallies)
   for at, item in items {
+    // The items so far have joined the groups that were chosen, and nothing else has changed.
     invariant has_added(layout, old layout, items[..at])
     invariant has_joined(layout, old layout, groups[..at])
 

@@ -86,7 +86,6 @@ proof fn a_quota_fits_the_pins(limit: Quota, counts: [Int], items: [Item], group
       can_even_out(items.size - total_count(start), start)
     }
   } by {
-    prove start.map(tally => tally.count) == counts
     quota.places_even_out(limit, items.size - total_count(start), start)
   }
 }
@@ -150,7 +149,6 @@ proof fn others_can_be_divided_as_pinned(items: [Item], group_count: Int) {
   claim can_be_divided(other_items(as_pinned(items, group_count)), group_count)
 
   can_still_be_divided(as_pinned(items, group_count), items, group_count)
-  others_can_be_divided(as_pinned(items, group_count), group_count)
 }
 
 proof fn same_last_groups_same_moves(group_of: [Int], a: [Item], b: [Item]) {
@@ -189,26 +187,14 @@ proof fn all_have_room(rival: [Int], pinned: [Item], items: [Item], group_count:
   require meets_pins_and_counts(rival, as_pinned(items, group_count), group_count)
   claim pinned == as_pinned(items, group_count)
 
+  // The rival keeps the pins that were given, and still has room for each sticky item.
   prove meets_pins_and_counts(rival, pinned, group_count)
-  prove every at, item in items {
-    if sticks(item, group_count) { rival.get(at) == last_of(item) }
-  }
-
-  prove every at, item in items {
-    if sticks(item, group_count) { pinned[at].pin is not none }
-  }
 }
 
 proof fn same_weights_same_loads(division: Division, a: [Item], b: [Item]) {
   require a.size == b.size, every at, item in a { item.weight == b[at].weight }
   require has_true_loads(division, a)
   claim has_true_loads(division, b)
-
-  prove every group in division.groups {
-    group.load == group.items.sum(at => weight_of(b, at))
-  } by {
-    sum_same(group.items, at => weight_of(a, at), at => weight_of(b, at))
-  }
 }
 
 proof fn holds_with_the_marks(
@@ -258,8 +244,6 @@ proof fn is_held_again(first: Division, items: [Item], again: [Item], equal_coun
   claim is_held_back(as_pinned(again, first.groups.size), held, first)
   claim has_each_item_once(first, held) and has_true_loads(first, held) and keeps_pins(first, held)
   claim equal_counts or held == as_pinned(items, first.groups.size)
-
-  same_weights_same_loads(first, items, held)
 }
 
 // `items` has the same weights and last groups as the list that was divided, and no more pins.
@@ -307,10 +291,7 @@ proof fn all_stay_if_they_can(
   claim pinned_where_stuck(items, division) == pinned
     and pinned_where_stuck(pinned, rival) == pinned
 
-  if equal_counts {
-    is_a_rival(rival, pinned)
-    all_have_room(rival.group_of, pinned_where_stuck(items, division), items, group_count)
-  }
+  if equal_counts { is_a_rival(rival, pinned) }
 }
 
 proof fn idle_marks_are_dropped(a: [Item], b: [Item], group_count: Int) {
