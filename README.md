@@ -1,5 +1,5 @@
 # evenload
-Divides weighted items among a fixed number of groups so that their loads come out even, as when a test runner wants eight machines to finish together. Items can be pinned to a group, the groups can be held to equal head counts, and a new division can start from the last one, so that few items move.
+Divides weighted items among a fixed number of groups so that their loads come out even, as when a test runner wants eight machines to finish together. Items can be pinned to a group, the groups can be held to equal head counts, and a new division can start from the last one, so that few items move, and sticky ones stay.
 
 Add it to a Stet program with `stet add DIR you/evenload`, where DIR is this folder.
 
@@ -65,7 +65,7 @@ second = divide(next, 2)  // second.moved lists the items that changed group.
 ```
 
 By either method, with or without equal counts:
-- A last group is only a preference. Every other promise still holds, and the item can be moved or swapped unless it's pinned.
+- A last group is only a preference. Every other promise still holds, and the item can be moved or swapped unless it's pinned or sticky.
 - If every item has a last group, and leaving them all there keeps those promises, nothing moves.
 - A pin wins over a last group. If they differ, the item is listed as moved.
 - A last group of `group_count` or more is gone. Its items are placed as new ones are, and listed as moved. New items are placed by your method, around those that have a place.
@@ -88,6 +88,22 @@ Few items move, though not always the fewest possible. test/reruns.stet draws 10
 
 With only a few items to a group, even a small change can move most of them, since every pair of groups still has to be evened out.
 
+## Sticky items
+If an item is costly to move, but you don't care which group it gets, mark it as `sticky`. It's placed like any other the first time, and then stays in the last group that you give it.
+
+```stet
+Item { weight: 80, last_group: 1, sticky: true }
+```
+
+By either method, with or without equal counts:
+- A sticky item stays in its last group, even if moving or swapping it would bring two groups closer. Those moves and swaps aren't permitted. The other items are divided around it, as they are around a pinned one.
+- The mark changes nothing on an item that has no last group, or whose last group is gone. Those are placed, moved and swapped like any new item.
+- A pin wins over a last group, sticky or not.
+
+**Equal counts come before the mark,** since last groups never prevent them. A group that's too full gives up its other unpinned items first. If there's still no room for all of the sticky ones, those that come last in your list leave, and are listed as moved. The weights have no say in which those are.
+
+**The mark can leave a larger gap.** Sticky weights of 8 and 7 in one group, with 2 and 1 in the other, keep their gap of 12, though without the marks it would be 0. A few marks among many items cost little. With 20 of the 400 tests marked, the median gaps in the table above stay under 0.004%.
+
 ## Items that weigh nothing
 A weight of 0 can stand for one that you don't know yet. Without equal counts, by either method:
 - The other items are divided exactly as if the unpinned weightless ones weren't in the list.
@@ -96,6 +112,8 @@ A weight of 0 can stand for one that you don't know yet. Without equal counts, b
 - If groups tie, it goes to the lightest of them, by the loads in the result. If they still tie, it goes to the one with the fewest items so far, and then to the lowest numbered.
 
 So weights of 5, 4 and 3 with thirty zeros give three groups of 11 items. **Even the heaviest group takes its share,** so if you can estimate a weight, give the estimate.
+
+A sticky weightless item counts as pinned in all of this, if it has a last group that isn't gone.
 
 With equal counts this rule doesn't apply, and weightless items are divided along with the others.
 
@@ -109,7 +127,7 @@ With last groups, a million items in 8 groups take up to about 3 seconds, even i
 Memory grows with the items plus the groups, empty ones included.
 
 ## What's proved
-The exact words are the claims on `divide`, `weightless_items_move_no_others` and `a_division_that_is_handed_back_stays`, and promises.stet. They cover both methods and any last groups, and none rests on a check at run time.
+The exact words are the claims on `divide`, the four public lemmas that follow it in evenload.stet, and promises.stet. They cover both methods, and any last groups and sticky marks, and none rests on a check at run time.
 
 **Every call** comes to an end, and none panics or overflows, even if the weights add up to the largest Int.
 
@@ -118,9 +136,10 @@ The exact words are the claims on `divide`, `weightless_items_move_no_others` an
 **In every division that's returned:**
 - There are as many groups as you asked for, and each item is in exactly one. Each group lists its items in rising order.
 - Every pinned item is in its group.
+- Every unpinned sticky item is in its last group, unless that's gone or equal counts leave no room for it. No room means that no division with equal counts keeps the pins, the sticky items that stayed, and that item too.
 - With equal counts, the groups' sizes differ by at most one.
-- Without equal counts, a group that was given an unpinned weightless item never has two more weightless items than another group.
-- No move of a free item, and no swap of two, would bring the two groups that it's between closer together. That holds for every pair of groups, including the heaviest and the lightest. With equal counts, only moves to a group with fewer items are permitted.
+- Without equal counts, a group that was given an unpinned weightless item never has two more weightless items than another group. A sticky item in its last group counts as pinned.
+- No move of a free item, and no swap of two, would bring the two groups that it's between closer together. That holds for every pair of groups, including the heaviest and the lightest. An item is free unless it's pinned, or is sticky and in its last group. With equal counts, only moves to a group with fewer items are permitted.
 - Each load is the sum of its items' weights. `gap` is the heaviest load minus the lightest, and `excess` is the heaviest minus an even share.
 - No other division could lighten the heaviest group by more than `excess`, even one that ignored pins and counts.
 - `moved` lists exactly the items that have a last group and aren't in it, in rising order.
@@ -128,7 +147,9 @@ The exact words are the claims on `divide`, `weightless_items_move_no_others` an
 
 **Nothing moves** if every item has a last group, and leaving them all there keeps the promises above. So if you hand a division back as the last groups, and change nothing else, the request succeeds and you get that division again.
 
-**Without equal counts, adding unpinned weightless items** anywhere in your list moves no other item.
+**Without equal counts, adding unpinned weightless items** anywhere in your list moves no other item. Here too, a sticky item in its last group counts as pinned.
+
+**A mark acts as a pin would.** If the request succeeds with the sticky items pinned to their last groups, it gives the same division with the marks. Marking or unmarking an item that's pinned, that has no last group or whose group is gone leaves a division exactly as it was.
 
 **Where the proofs stop:**
 - They don't limit time or memory. A huge list of items is a valid request, and running out of memory stops your program.
@@ -141,7 +162,8 @@ The exact words are the claims on `divide`, `weightless_items_move_no_others` an
 - That `divide` hands the method its items heaviest first and starts from its answer, and that the defaults are differencing and any counts. evenload.tests has worked examples that tell these apart.
 - How few items move when some have to, and how small the gap is then. The proofs would allow nearly all of them to move.
 - That new items are placed around those that stay, and that an item whose group is gone is placed as a new one.
+- Which sticky items leave when equal counts have no room for all, and that the weights have no say in it.
 - Which weightless items stay when not all can, that the rest are shared out in the order of your list, and how their ties are broken.
 - The sentence that a `Problem` prints as.
 
-Beside the proofs, tests/rules.tests checks whole divisions by trying every move and swap, and test/large.stet checks the rules on 100,000 items. With last groups, it checks them on 20,000 and on a million.
+Beside the proofs, tests/rules.tests checks whole divisions by trying every move and swap, and test/large.stet checks the rules on 100,000 items. With last groups and sticky items, it checks them on 20,000 and on a million.
