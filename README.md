@@ -129,30 +129,32 @@ Memory grows with the items plus the groups, empty ones included.
 ## What's proved
 The exact words are the claims on `divide`, the four public lemmas that follow it in evenload.stet, and promises.stet. They cover both methods, and any last groups and sticky marks, and none rests on a check at run time.
 
+An item is *held* if it's pinned, or if it's sticky and in its last group. Any other item is *free*.
+
 **Every call** comes to an end, and none panics or overflows, even if the weights add up to the largest Int.
 
-**A request is refused** exactly when it has no groups, too many groups, a negative weight, a pin out of range, a negative last group or too large a total, or asks for equal counts when no way of dividing the items has them and keeps the pins. The `Problem` is one that the request really has, and the first in the order that NOTES.md gives.
+**A request is refused** exactly when it has no groups, too many groups, a negative weight, a pin out of range, a negative last group or too large a total, or asks for equal counts when no way of dividing the items has them and keeps the pins. The `Problem` is one that the request really has. If it has several, it's the first in the order that NOTES.md gives.
 
 **In every division that's returned:**
 - There are as many groups as you asked for, and each item is in exactly one. Each group lists its items in rising order.
 - Every pinned item is in its group.
-- Every unpinned sticky item is in its last group, unless that's gone or equal counts leave no room for it. No room means that no division with equal counts keeps the pins, the sticky items that stayed, and that item too.
+- Every unpinned sticky item is in its last group, unless that group is gone, or the counts couldn't be equal with it there and the held items where they are.
 - With equal counts, the groups' sizes differ by at most one.
-- Without equal counts, a group that was given an unpinned weightless item never has two more weightless items than another group. A sticky item in its last group counts as pinned.
-- No move of a free item, and no swap of two, would bring the two groups that it's between closer together. That holds for every pair of groups, including the heaviest and the lightest. An item is free unless it's pinned, or is sticky and in its last group. With equal counts, only moves to a group with fewer items are permitted.
-- Each load is the sum of its items' weights. `gap` is the heaviest load minus the lightest, and `excess` is the heaviest minus an even share.
+- Without equal counts, a group with a free weightless item never has two more weightless items than another group.
+- No two groups, including the heaviest and the lightest, could be brought closer together by moving one free item between them or swapping two. With equal counts, only moves to a group with fewer items are permitted.
+- Each load is the sum of its items' weights. `gap` is the heaviest load minus the lightest, and `excess` is the heaviest minus an even share, rounded up.
 - No other division could lighten the heaviest group by more than `excess`, even one that ignored pins and counts.
 - `moved` lists exactly the items that have a last group and aren't in it, in rising order.
 - If an unpinned item left a group, no unpinned item of the same weight came into it.
 
 **Nothing moves** if every item has a last group, and leaving them all there keeps the promises above. So if you hand a division back as the last groups, and change nothing else, the request succeeds and you get that division again.
 
-**Without equal counts, adding unpinned weightless items** anywhere in your list moves no other item. Here too, a sticky item in its last group counts as pinned.
+**Without equal counts, adding free weightless items** anywhere in your list moves no item that weighs something. It can move other free weightless items, even out of their last groups. Adding a held one can move items that weigh something too.
 
-**A mark acts as a pin would.** If the request succeeds with the sticky items pinned to their last groups, it gives the same division with the marks. Marking or unmarking an item that's pinned, that has no last group or whose group is gone leaves a division exactly as it was.
+**A sticky mark acts as a pin would.** You get the same division as if you had pinned each sticky item to its last group, unless those pins would be refused. The mark changes nothing on an item that's already pinned, that has no last group, or whose last group is gone.
 
 **Where the proofs stop:**
-- They don't limit time or memory. A huge list of items is a valid request, and running out of memory stops your program.
+- They don't limit time or memory. Some large requests take many minutes, and running out of memory stops your program.
 - They take Stet's standard library at its word. That includes one claim that it doesn't prove itself: a sort only asks for the keys of the items in its list.
 - It's proved that the method you asked for is called, and that `:greedy` never calls differencing. Which groups a method chooses isn't proved, beyond the rules above.
 - They allow any division that no single move or swap improves, even if another has a much smaller gap.
