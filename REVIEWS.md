@@ -44,3 +44,45 @@ README.md or NOTES.md names each of these, so I don't count them as bugs. Here 8
 2. **One new test moves many others once there are more machines.** Adding one to 400 moved a median of 29 on 8 machines, but 125 on 32. Adding one to 2,000 on 64 moved 305. Each figure is from 21 suites timed like the demo's. Is it worth that many cold caches to even out every pair of groups? SPEC.md asks it only of the heaviest and the lightest.
 3. **Many small groups are slow.** The request in slow/many_rounds.stet took 53 s for 100,000 items, and a caller can't limit the rounds.
 4. **With equal counts, items of unknown weight can all land on the heaviest group.** 90, 10, 10, 10, 10, 0, 0, 0 in 2 groups puts all three zeros with the 90.
+
+## 2027-01-07, of e639a4d
+I found one bug, which is about how many items move, and no panic, wrong load or broken rule of NOTES.md. The code hasn't changed since the review above, so its bug is still open. I looked mostly at what README.md calls only tested.
+
+### What I tried
+- Second runs of suites that aren't timed like the demo's: one very long test, a few long among many short, and nearly equal ones. I counted the moves, and compared them and the heaviest load with a fresh start's.
+- The rules for weightless items, against a model written from README.md's words, on 60,000 drawn requests. They all agreed.
+- On 40,000 more: which sticky items leave under equal counts, and that a gone group or a pinned item's last group changes no placement. They all agreed.
+- 16,800 requests cut from a known perfect division, with and without pins. With 50 items to a group, `excess` was always under 0.01% of a share.
+- Times: 24,000 mixes of patterned weights, pins, last groups and marks, with up to about 20,000 items in 2 to 32 groups, and 1,560 first and second runs of 60,000 items in 2 to 6,000 groups. None took half a second. Up to 100,000 items in a million groups took about 2 s at most.
+
+### Bug: with one long test, adding a machine moves three tests in four
+**Input.** 399 tests timed like the demo's and one of 45 minutes are divided among 8 machines, and then among 9. No pins, marks or equal counts.
+
+```stet
+var rng = random.new(0)
+var items = List.filled_by(399, _ => Item { weight: 500 + (rng.below(240_000) >> rng.below(7)) })
+items.push(Item { weight: 45m.ms() })
+
+first = divide(items, 8)
+next = List.filled_by(items.size, at => Item { ..items[at], last_group: first.group_of[at] })
+second = divide(next, 9)
+```
+
+**The right answer** moves about 75. README.md says that "most will stay" and that "few items move", gives 75 for an added machine, and warns only of groups with a few items in each. These have about 50, but for the long test's.
+
+Such a division exists, and the package can find it. Give the long test 2 hours in `next`, and 76 move. That division keeps every promise at the true 45 minutes too, since nothing moves when it's handed back, and its gap is no larger: 817,972 ms against 818,009.
+
+**What it did.** It moved 293 of the 400, or 283 by `:greedy`. With no last groups at all, 346 change machine.
+
+It isn't one unlucky suite:
+- With seeds 0 to 100, it moved 268 to 311, and a median of 296. Those divisions with the 2 hours moved a median of 65, and all 101 kept the promises.
+- It depends on the long test's length, when the other seven machines have about 33 minutes each. In 101 other suites, the median was 90 at 30 minutes, about 294 at 40, 45 and 60 minutes, and 64 at 70.
+- With a million tests, and one that's half as long again as the other machines' loads, 646,600 moved.
+
+With equal counts, suites with an hour's test moved a median of 87, so I didn't see it there.
+
+### Known gaps, for the owner to decide
+README.md says that the moves aren't always the fewest, and that the gap isn't always the smallest. The first two use suites of 380 tests of 10 to 500 ms and 20 of 1 to 5 minutes, on 8 machines.
+1. **With a few long tests among many short ones, adding one long test moves most of the suite.** A new test of 2 minutes moved a median of 220 of the 400, in 41 suites. Always making the exchange that helps most moved 76. With equal counts it moved 345, against 189 that way, and only 273 changed machine with no last groups at all. Adding a machine moved a median of about 300. Part of this is the price of evening out every pair of groups, as in the second gap of the review above. Is that wanted for such suites? If so, README.md's "most will stay" needs a warning.
+2. **Last groups can make the run end later.** After a ninth machine was added, the heaviest load was up to 9% over a fresh start's, in 101 suites, though the median was the same.
+3. **With three items to a group, the answer can be far from the best.** In 8 groups with a tenth of the items pinned and equal counts, differencing's heaviest load was up to 23% over that of a known perfect division, in 200 requests. The median was 2%.
