@@ -92,3 +92,12 @@ test "a negative last group is refused, after that item's pin and before the tot
   expect divide([was_in(-1, 1), stray], 2, method, equal_counts) fails :negative_last_group(0)
   expect divide([was_in(-1, -1)], 2, method, equal_counts) fails :negative_weight(0)
 }
+
+test "a new group is filled with few moves, though the heaviest group can give it nothing" {
+  method = each(Method.all)
+  weights = List.filled_by(399, at => (at + 1) * (at + 1)) + [4_000_000]
+  first = divide(weights.map(weight => Item { weight }), 8, method)
+  second = divide(List.filled_by(400, at => was_in(first.group_of[at], weights[at])), 9, method)
+  expect second.moved.size <= 120
+  expect loads(second).max() == 4_000_000
+}
