@@ -1,3 +1,5 @@
+import random
+import ./improve
 import ./layout { Placed }
 
 // Narrows the gaps in a layout that starts with these weights in these groups, and returns each
@@ -42,4 +44,30 @@ test "items that are too heavy to move are swapped in bulk" {
   groups = [List.filled(1000, 10_001), List.filled(1000, 10_000)]
   expect narrowed(groups, each(false, true)).map(weights => weights.sum())
     == [10_000_500, 10_000_500]
+}
+
+// Up to 40 items in up to 6 groups, of which some are pinned and some are far heavier than the
+// rest. Without equal counts, the later groups may be empty.
+fn draw_layout(seed: u32, range: Int, equal_counts: Bool) -> Layout {
+  var rng = random.new(seed), layout = Layout.new(2 + rng.below(5))
+  used_count = 1 + rng.below(layout.tallies.size)
+  for item in 0..rng.below(41) {
+    weight = rng.below(range) * if rng.below(8) == 0 { 20 } else { 1 }
+    group = if equal_counts { item % layout.tallies.size } else { rng.below(used_count) }
+    placed = Placed { item, weight, group }
+    if rng.below(5) == 0 { layout.pin(placed) } else { layout.place(placed) }
+  }
+
+  layout
+}
+
+// The final pass takes no care to move few items, so whatever is left for it can shuffle them all.
+test "no exchange is left for the final pass, whichever groups can't give or take" (seed: u32) {
+  equal_counts = each(false, true)
+  var layout = draw_layout(seed, each(5, 1000), equal_counts)
+  narrow_gaps(edit layout, equal_counts)
+
+  narrowed_tallies = copy layout.tallies
+  improve.settle(edit layout, equal_counts)
+  expect layout.tallies == narrowed_tallies
 }

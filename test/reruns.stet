@@ -19,7 +19,14 @@ table Change      | most_moved: Int {
   machine_removed | 120
 }
 
-data Options { method: Method, equal_counts: Bool, has_sticky: Bool }
+type Suite = like_the_demo | one_long_test(Duration)
+
+data Options {
+  method: Method,
+  equal_counts: Bool = false,
+  has_sticky: Bool = false,
+  suite: Suite = :like_the_demo,
+}
 
 fn run(items: [Item], machines: Int, options: Options) -> Division {
   division = divide(items, machines, options.method, options.equal_counts)
@@ -37,6 +44,14 @@ fn draw_test(edit rng: random.Rng) -> Item {
   Item { weight: 500 + (rng.below(240_000) >> rng.below(7)) }
 }
 
+fn draw_suite(suite: Suite, edit rng: random.Rng) -> List<Item> {
+  match suite {
+    :like_the_demo => List.filled_by(suite_size, _ => draw_test(edit rng))
+    :one_long_test(time) =>
+      List.filled_by(suite_size - 1, _ => draw_test(edit rng)) + [Item { weight: time.ms() }]
+  }
+}
+
 fn remember(edit items: List<Item>, division: Division) {
   for at, group in division.group_of { items[at].last_group = group }
 }
@@ -52,7 +67,7 @@ fn change_times(edit items: List<Item>, edit rng: random.Rng) {
 // Divides a drawn suite, makes the change, and divides it again.
 fn rerun(seed: Int, change: Change, options: Options) -> Division {
   var rng = random.new(seed), machines = machine_count
-  var items = List.filled_by(suite_size, _ => draw_test(edit rng))
+  var items = draw_suite(options.suite, edit rng)
   for edit item in items[..sticky_count] { item.sticky = options.has_sticky }
   remember(edit items, run(items, machines, options))
   match change {
@@ -91,6 +106,15 @@ fn measure(change: Change, options: Options, suite_count: Int) {
   if gap >= 0.1 { panic("the gap is too large") }
 }
 
+// A long test sets the gap, so only the moves have a limit.
+fn measure_uneven(change: Change, options: Options, most_moved: Int, suite_count: Int) {
+  reruns = List.filled_by(suite_count, seed => rerun(seed, change, options))
+  moved = reruns.map(division => division.moved.size).sorted()[suite_count / 2]
+  label = "{options.suite}, {change}, {options.method}:"
+  Console.print("{label.pad_end(58)}{moved} moved")
+  if moved > most_moved { panic("too many tests moved") }
+}
+
 fn main() {
   suite_count = match Env.args() {
     [count] => count.to_int() else panic("the argument is a number of suites")
@@ -104,6 +128,13 @@ fn main() {
           measure(change, Options { method, equal_counts, has_sticky }, suite_count)
         }
       }
+    }
+  }
+
+  for method in Method.all {
+    for time in [5m, 10m, 20m, 25m, 30m, 35m, 40m, 45m, 50m, 60m, 70m, 2h, 24h] {
+      options = Options { method, suite: :one_long_test(time) }
+      measure_uneven(:machine_added, options, Change.machine_added.most_moved, suite_count)
     }
   }
 }
