@@ -8,6 +8,7 @@ part proofs/rebalance
 
 import ./improve { is_reordering, nothing_helps, order_unsettles_nothing, try_move, try_swap }
 import ./layout { Layout, have_same_items }
+import ./leads { Lead }
 import ./quota { counts_are_within_one }
 
 // A round usually halves the larger gaps, or better. The final pass finishes whatever is left after
@@ -22,6 +23,16 @@ data Exchange { given: Member, taken: Member? }
 
 // Two groups, and their free items from the lightest to the heaviest.
 type Pair { giver: Int, taker: Int, gives: [Member], takes: [Member] }
+
+// What's known during one round, in which each group is paired once at most.
+type Round {
+  members: List<List<Member>>,
+  is_paired: List<Bool>,
+  most_passed: Int = 0,  // The largest load that a giver has passed on.
+
+  // These take a pass over all of the items, so they're only found once a pairing has failed.
+  leads: List<Lead> = [],
+}
 
 pub fn narrow_gaps(edit layout: Layout, equal_counts: Bool) {
   proved require not equal_counts or counts_are_within_one(layout.tallies)
@@ -43,42 +54,68 @@ pub fn narrow_gaps(edit layout: Layout, equal_counts: Bool) {
 }
 
 // Pairs the heaviest group with the lightest, the next with the next, and so on, and brings each
-// pair closer together. Returns whether anything changed.
+// pair closer together. A giver that can't help its partner follows its lead instead. Returns
+// whether anything changed.
 fn pair_off(edit layout: Layout, equal_counts: Bool) -> Bool {
   proved require not equal_counts or counts_are_within_one(layout.tallies)
   claim only_improves(layout, old layout, equal_counts)
   claim never panics
 
-  members = members_by_group(layout)
   loads = layout.tallies.map(tally => tally.load)
   var order = List.filled_by(loads.size, group => group)
   order.sort_by_int(group => loads[group])
 
-  var light = 0, heavy = order.size - 1, widest = 0
+  var round = Round { members: members_by_group(layout), is_paired: List.filled(loads.size, false) }
+  var light = 0, heavy = order.size - 1
   while light < heavy {
-    decreases heavy - light
+    decreases (heavy - light, Int(round.leads.is_empty()))
 
     (giver, taker) = (order[heavy], order[light])
     gap = loads[giver] - loads[taker]
 
     // Work on a small gap would be undone when those groups take their share of a large one.
-    if gap <= widest / 2 { break }
+    if gap <= round.most_passed { break }
 
-    pair = Pair { giver, taker, gives: members[giver], takes: members[taker] }
-    middle = loads[order[light + (heavy - light) / 2]]
-    if pass_in_bulk(edit layout, pair, equal_counts) or pass_once(edit layout, pair, equal_counts) {
-      widest = max(widest, gap)
+    lead = round.leads.get(giver)
+    if round.is_paired[taker] {
       light += 1
+    } else if round.is_paired[giver] or lead?.gain == 0 {
       heavy -= 1
-    } else if loads[giver] - middle >= middle - loads[taker] {
-      // The group that's farther out is likelier to be stuck, as with one huge item.
+    } else if round.try_pair(edit layout, giver, taker, equal_counts) {
+      heavy -= 1
+    } else if lead is some(Lead { taker: other, .. }) {
+      // If the giver's lead is no use either, it may be the taker that's stuck.
+      if not round.try_pair(edit layout, giver, other, equal_counts) { light += 1 }
       heavy -= 1
     } else {
-      light += 1
+      round.leads = leads.find(layout, equal_counts)
     }
   }
 
-  widest > 0
+  round.most_passed > 0
+}
+
+// Brings two groups closer together, or returns false if it can't.
+fn Round.try_pair(
+  edit self,
+  edit layout: Layout,
+  giver: Int,
+  taker: Int,
+  equal_counts: Bool,
+) -> Bool {
+  if @is_paired[taker] { return false }
+
+  pair = Pair { giver, taker, gives: @members[giver], takes: @members[taker] }
+  load = layout.tallies[giver].load
+  if not pass_in_bulk(edit layout, pair, equal_counts)
+      and not pass_once(edit layout, pair, equal_counts) {
+    return false
+  }
+
+  @is_paired[giver] = true
+  @is_paired[taker] = true
+  @most_passed = max(@most_passed, load - layout.tallies[giver].load)
+  true
 }
 
 // The layout has to be sorted, for each group's items to be in order.
