@@ -1,6 +1,7 @@
 // Worked examples of starting from the last division, by both methods.
 
 import evenload { Division, Item, Method, divide }
+import random
 
 fn was_in(last_group: Int, weight: Int) -> Item { Item { weight, last_group } }
 
@@ -100,4 +101,17 @@ test "a new group is filled with few moves, though the heaviest group can give i
   second = divide(List.filled_by(400, at => was_in(first.group_of[at], weights[at])), 9, method)
   expect second.moved.size <= 120
   expect loads(second).max() == 4_000_000
+}
+
+test "one more long item among many short ones doesn't move most of them" {
+  (method, equal_counts) = (each(Method.all), each(false, true))
+  var rng = random.new(1)
+  weights = List.filled_by(400, at => {
+    if at % 20 == 0 { 60_000 + rng.below(240_001) } else { 10 + rng.below(491) }
+  })
+
+  first = divide(weights.map(weight => Item { weight }), 8, method, equal_counts)
+  items = List.filled_by(400, at => was_in(first.group_of[at], weights[at]))
+  second = divide(items + [Item { weight: 120_000 }], 8, method, equal_counts)
+  expect second.moved.size <= if equal_counts { 250 } else { 130 }
 }
