@@ -19,7 +19,7 @@ table Change      | most_moved: Int {
   machine_removed | 120
 }
 
-type Suite = like_the_demo | one_long_test(Duration)
+type Suite = like_the_demo | one_long_test(Duration) | few_long_tests
 
 data Options {
   method: Method,
@@ -49,6 +49,14 @@ fn draw_suite(suite: Suite, edit rng: random.Rng) -> List<Item> {
     :like_the_demo => List.filled_by(suite_size, _ => draw_test(edit rng))
     :one_long_test(time) =>
       List.filled_by(suite_size - 1, _ => draw_test(edit rng)) + [Item { weight: time.ms() }]
+    :few_long_tests => {
+      var items = List.filled_by(suite_size, at => {
+        Item { weight: if at < 20 { 60_000 + rng.below(240_001) } else { 10 + rng.below(491) } }
+      })
+
+      rng.shuffle(edit items)
+      items
+    }
   }
 }
 
@@ -64,13 +72,14 @@ fn change_times(edit items: List<Item>, edit rng: random.Rng) {
   }
 }
 
-// Divides a drawn suite, makes the change, and divides it again.
-fn rerun(seed: Int, change: Change, options: Options) -> Division {
+// Divides a drawn suite and makes the change. Returns the items and machines for the next run.
+fn changed_suite(seed: Int, change: Change, options: Options) -> (List<Item>, Int) {
   var rng = random.new(seed), machines = machine_count
   var items = draw_suite(options.suite, edit rng)
   for edit item in items[..sticky_count] { item.sticky = options.has_sticky }
   remember(edit items, run(items, machines, options))
   match change {
+    :test_added if options.suite is :few_long_tests => items.push(Item { weight: 2m.ms() })
     :test_added => items.push(draw_test(edit rng))
     :test_removed => _ = items.remove(rng.below(suite_size))
     :times_changed => change_times(edit items, edit rng)
@@ -86,6 +95,11 @@ fn rerun(seed: Int, change: Change, options: Options) -> Division {
     :machine_removed => machines -= 1
   }
 
+  (items, machines)
+}
+
+fn rerun(seed: Int, change: Change, options: Options) -> Division {
+  (items, machines) = changed_suite(seed, change, options)
   run(items, machines, options)
 }
 
@@ -106,13 +120,29 @@ fn measure(change: Change, options: Options, suite_count: Int) {
   if gap >= 0.1 { panic("the gap is too large") }
 }
 
-// A long test sets the gap, so only the moves have a limit.
+fn heaviest_load(division: Division) -> Int {
+  division.groups.map(group => group.load).max() else panic("there is a group")
+}
+
+// Returns how much heavier the heaviest load is than with no last groups, as a percentage.
+fn percent_over_fresh_start(seed: Int, change: Change, options: Options) -> F64 {
+  (items, machines) = changed_suite(seed, change, options)
+  again = heaviest_load(run(items, machines, options))
+  afresh = heaviest_load(run(items.map(item => Item { weight: item.weight }), machines, options))
+  100.0 * F64(again - afresh) / F64(afresh)
+}
+
+// Long tests can leave a large gap however they're divided, so it's held to a fresh start's.
 fn measure_uneven(change: Change, options: Options, most_moved: Int, suite_count: Int) {
   reruns = List.filled_by(suite_count, seed => rerun(seed, change, options))
   moved = reruns.map(division => division.moved.size).sorted()[suite_count / 2]
-  label = "{options.suite}, {change}, {options.method}:"
-  Console.print("{label.pad_end(58)}{moved} moved")
+  percents = List.filled_by(suite_count, seed => percent_over_fresh_start(seed, change, options))
+  over = percents.sorted_by(percent => percent)[suite_count / 2]
+  counts = if options.equal_counts { "equal" } else { "any" }
+  label = "{options.suite}, {change}, {options.method}, {counts} counts:"
+  Console.print("{label.pad_end(68)}{moved} moved, {over.to_fixed(2)}% over a fresh start")
   if moved > most_moved { panic("too many tests moved") }
+  if over > 2.0 { panic("the heaviest load is too far over a fresh start's") }
 }
 
 fn main() {
@@ -136,5 +166,10 @@ fn main() {
       options = Options { method, suite: :one_long_test(time) }
       measure_uneven(:machine_added, options, Change.machine_added.most_moved, suite_count)
     }
+
+    few_long = Options { method, suite: :few_long_tests }
+    measure_uneven(:test_added, few_long, 130, suite_count)
+    measure_uneven(:test_added, Options { ..few_long, equal_counts: true }, 250, suite_count)
+    measure_uneven(:machine_added, few_long, 170, suite_count)
   }
 }
