@@ -21,8 +21,9 @@ data Member { weight: Int, at: Int }
 // A swap, or a move if nothing is taken in return.
 data Exchange { given: Member, taken: Member? }
 
-// Two groups, and their free items from the lightest to the heaviest.
-type Pair { giver: Int, taker: Int, gives: [Member], takes: [Member] }
+// Two groups, and their free items from the lightest to the heaviest. An exchange between them has
+// to gain more than `bar`.
+type Pair { giver: Int, taker: Int, gives: [Member], takes: [Member], bar: Int }
 
 // What's known during one round, in which each group is paired once at most.
 type Round {
@@ -32,6 +33,7 @@ type Round {
 
   // These take a pass over all of the items, so they're only found once a pairing has failed.
   leads: List<Lead> = [],
+  best_gain: Int? = none,
 }
 
 pub fn narrow_gaps(edit layout: Layout, equal_counts: Bool) {
@@ -77,18 +79,20 @@ fn pair_off(edit layout: Layout, equal_counts: Bool) -> Bool {
     if gap <= round.most_passed { break }
 
     lead = round.leads.get(giver)
+    bar = round.bar(giver, gap)
     if round.is_paired[taker] {
       light += 1
-    } else if round.is_paired[giver] or lead?.gain == 0 {
+    } else if round.is_paired[giver] or (lead is some(Lead { gain, .. }) and gain <= bar) {
       heavy -= 1
-    } else if round.try_pair(edit layout, giver, taker, equal_counts) {
+    } else if round.try_pair(edit layout, giver, taker, bar, equal_counts) {
       heavy -= 1
     } else if lead is some(Lead { taker: other, .. }) {
       // If the giver's lead is no use either, it may be the taker that's stuck.
-      if not round.try_pair(edit layout, giver, other, equal_counts) { light += 1 }
+      if not round.try_pair(edit layout, giver, other, bar, equal_counts) { light += 1 }
       heavy -= 1
     } else {
       round.leads = leads.find(layout, equal_counts)
+      round.best_gain = round.leads.map(found => found.gain).max()
     }
   }
 
@@ -101,12 +105,13 @@ fn Round.try_pair(
   edit layout: Layout,
   giver: Int,
   taker: Int,
+  bar: Int,
   equal_counts: Bool,
 ) -> Bool {
   if @is_paired[taker] { return false }
 
-  pair = Pair { giver, taker, gives: @members[giver], takes: @members[taker] }
   load = layout.tallies[giver].load
+  pair = Pair { giver, taker, gives: @members[giver], takes: @members[taker], bar }
   if not pass_in_bulk(edit layout, pair, equal_counts)
       and not pass_once(edit layout, pair, equal_counts) {
     return false
@@ -116,6 +121,15 @@ fn Round.try_pair(
   @is_paired[taker] = true
   @most_passed = max(@most_passed, load - layout.tallies[giver].load)
   true
+}
+
+// Returns the gain that an exchange has to beat. Many light items mustn't be passed on while one
+// heavy one, perhaps between two other groups, would do as much. So an exchange has to close a fair
+// part of its gap, or be nearly as good as any. But a gap that even the best would hardly dent
+// takes many items anyway, and then any will do.
+fn Round.bar(self, giver: Int, gap: Int) -> Int {
+  best = @best_gain else @members[giver].last()?.weight else 0
+  if gap / 64 > best { 0 } else { min(gap / 8, best / 2) }
 }
 
 // The layout has to be sorted, for each group's items to be in order.
@@ -128,6 +142,7 @@ fn members_by_group(layout: Layout) -> List<List<Member>> {
   claim never panics
 
   var members = List.filled(layout.tallies.size, List<Member>())
+  for group, tally in layout.tallies { members[group].reserve(tally.count) }
   for at, placed in reverse layout.free {
     invariant members.size == layout.tallies.size
     invariant every group in members {
@@ -140,8 +155,9 @@ fn members_by_group(layout: Layout) -> List<List<Member>> {
   members
 }
 
-// Passes on the giver's heaviest items, for as long as that leaves it the heavier group. If they
-// can't just be moved, it takes the lightest items in return. Returns whether any were passed on.
+// Passes on the giver's heaviest items, for as long as they clear the bar and leave it the heavier
+// group. If they can't just be moved, it takes the lightest items in return. Returns whether any
+// were passed on.
 fn pass_in_bulk(edit layout: Layout, pair: Pair, equal_counts: Bool) -> Bool {
   proved require pair.is_in(layout)
   proved require not equal_counts or counts_are_within_one(layout.tallies)
@@ -164,7 +180,7 @@ fn pass_in_bulk(edit layout: Layout, pair: Pair, equal_counts: Bool) -> Bool {
       takes = takes[1..]
     }
 
-    if exchange.amount() > half { break }
+    if not (pair.bar < exchange.amount() <= half) { break }
     if not try_exchange(edit layout, exchange, pair.taker, equal_counts) { break }
     changed = true
   }
@@ -172,7 +188,8 @@ fn pass_in_bulk(edit layout: Layout, pair: Pair, equal_counts: Bool) -> Bool {
   changed
 }
 
-// Makes the one move or swap that brings the pair closest together, or returns false if none helps.
+// Makes the one move or swap that brings the pair closest together, or returns false if none
+// clears the bar.
 fn pass_once(edit layout: Layout, pair: Pair, equal_counts: Bool) -> Bool {
   proved require pair.is_in(layout)
   proved require not equal_counts or counts_are_within_one(layout.tallies)
@@ -202,7 +219,9 @@ fn pass_once(edit layout: Layout, pair: Pair, equal_counts: Bool) -> Bool {
     }
   }
 
-  best is some(exchange) and try_exchange(edit layout, exchange, pair.taker, equal_counts)
+  best is some(exchange)
+    and exchange.gain(gap) > pair.bar
+    and try_exchange(edit layout, exchange, pair.taker, equal_counts)
 }
 
 // Returns the members on either side of `weight + offset`.
