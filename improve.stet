@@ -68,12 +68,26 @@ pub fn settle(edit layout: Layout, equal_counts: Bool) {
     }
 
     moved = sweep_moves(edit layout, equal_counts)
-    swapped = comb(edit layout)
+    swapped = (moved or neighbors_would_swap(layout)) and comb(edit layout)
     if not moved and not swapped {
       proof neighbors_settle_all(layout)
       return
     }
   }
+}
+
+// In a sorted layout, this tells whether any swap helps, for a small part of what `comb` costs.
+fn neighbors_would_swap(layout: Layout) -> Bool {
+  claim result or every at in 1..layout.free.size { not swap_helps(layout, at - 1, at) }
+  claim never panics
+
+  for at in 1..layout.free.size {
+    invariant every done in 1..at { not swap_helps(layout, done - 1, done) }
+
+    if layout.rest(at - 1) > layout.rest(at) { return true }
+  }
+
+  false
 }
 
 // A group that an item could move to. With equal counts only the smaller groups can take one, so
