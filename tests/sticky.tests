@@ -64,10 +64,37 @@ test "sticky items only leave a crowded group for equal counts, and the last in 
   expect divide(items, 2, method, equal_counts: true).group_of == [0, 0, 1, 1]
 }
 
-test "the sticky items that keep their places aren't swapped for one that had to leave" {
+test "a light sticky item leaves if that evens out the loads, in whatever order they're listed" {
+  var items = List.filled(2, stuck_in(0, 1))
+  items.insert(each(0..=2), stuck_in(0, 600))
+  items.insert(each(0..=3), stuck_in(1, 600))
+  division = divide(items, 2, each(Method.all), equal_counts: true)
+  expect division.moved == [items.find_last_where(item => item.weight == 1) else panic("two do")]
+  expect loads(division) == [601, 601]
+}
+
+test "the weights decide which sticky items leave, and of equal ones the last in the list go" {
+  items = [stuck_in(0, 100), stuck_in(0, 100), stuck_in(0, 1), stuck_in(0, 1)]
+  division = divide(items, 2, each(Method.all), equal_counts: true)
+  expect division.group_of == [0, 1, 0, 1] and division.moved == [1, 3] and division.gap == 0
+}
+
+test "a heavy sticky item leaves if that evens out the loads" {
   items = [stuck_in(0, 9), stuck_in(0, 8), stuck_in(0, 1), was_in(1, 1)]
   division = divide(items, 2, each(Method.all), equal_counts: true)
-  expect division.moved == [2] and loads(division) == [17, 2]
+  expect division.moved is [0] | [1] and division.gap == 1
+}
+
+test "a spare place goes to the crowded group whose items are lighter" {
+  (light, heavy) = (List.filled(3, stuck_in(0, 1)), List.filled(3, stuck_in(1, 100)))
+  items = each(light + heavy, heavy + light) + [stuck_in(2, 100)]
+  expect loads(divide(items, 3, each(Method.all), equal_counts: true)) == [3, 200, 200]
+}
+
+test "an item without the mark leaves a crowded group first, whatever that does to the loads" {
+  items = [stuck_in(0, 8), stuck_in(0, 7), was_in(0, 1), was_in(1, 1)]
+  division = divide(items, 2, each(Method.all), equal_counts: true)
+  expect division.moved == [2] and division.gap == 13
 }
 
 test "a sticky item that had to leave is swapped like any other" {
