@@ -1,7 +1,7 @@
 // Measures how many tests change machine when a suite is divided again after a small change. It
 // prints the medians that README.md gives, and fails if one is over its limit. It takes the number
 // of suites as an optional argument. It also fails if a sticky test leaves a machine that's still
-// there.
+// there and has room for it.
 
 import evenload { Division, Item, Method, divide }
 import random
@@ -145,6 +145,21 @@ fn measure_uneven(change: Change, options: Options, most_moved: Int, suite_count
   if over > 2.0 { panic("the heaviest load is too far over a fresh start's") }
 }
 
+// With every test sticky, equal counts can only give a new machine its share by overruling marks.
+fn measure_crowded(method: Method, suite_count: Int) {
+  reruns = List.filled_by(suite_count, seed => {
+    (items, machines) = changed_suite(seed, :machine_added, Options { method, equal_counts: true })
+    divide(items.map(item => Item { ..item, sticky: true }), machines, method, equal_counts: true)
+  })
+
+  gap = reruns.map(gap_as_percent_of_share).sorted_by(percent => percent)[suite_count / 2]
+  Console.print("all sticky, machine_added, {method}, equal counts: gap {gap.to_fixed(4)}%")
+  if gap >= 2.0 { panic("the gap is too large") }
+  if reruns.any(division => division.moved.size != suite_size / (machine_count + 1)) {
+    panic("more sticky tests moved than the new machine needs")
+  }
+}
+
 fn main() {
   suite_count = match Env.args() {
     [count] => count.to_int() else panic("the argument is a number of suites")
@@ -171,5 +186,6 @@ fn main() {
     measure_uneven(:test_added, few_long, 130, suite_count)
     measure_uneven(:test_added, Options { ..few_long, equal_counts: true }, 250, suite_count)
     measure_uneven(:machine_added, few_long, 170, suite_count)
+    measure_crowded(method, suite_count)
   }
 }

@@ -81,7 +81,7 @@ fn can_be_met(request: Request) -> Bool {
 }
 
 // Pins each sticky item to its last group, going down the list, unless the request could then no
-// longer be met. No item keeps its mark.
+// longer be met. No other order would pin more. No item keeps its mark.
 fn with_pins_for_marks(request: Request) -> Request {
   var pinned = Request {
     ..request,
@@ -95,6 +95,36 @@ fn with_pins_for_marks(request: Request) -> Request {
   }
 
   pinned
+}
+
+// Pins each sticky item that the division left in its last group. No item keeps its mark.
+fn with_pins_where_stuck(request: Request, division: Division) -> Request {
+  items = List.filled_by(request.items.size, at => {
+    item = request.items[at]
+    is_stuck = sticks(item, request.group_count) and item.last_group == division.group_of[at]
+    Item { ..item, pin: if is_stuck { item.last_group } else { item.pin }, sticky: false }
+  })
+
+  Request { ..request, items }
+}
+
+fn pin_count(request: Request) -> Int { request.items.count(item => item.pin is not none) }
+
+fn sticks(item: Item, group_count: Int) -> Bool {
+  item.sticky and not has_no_home(item, group_count)
+}
+
+fn sticky_leavers(request: Request, division: Division) -> List<Int> {
+  division.moved.filter(at => sticks(request.items[at], request.group_count))
+}
+
+fn expect_the_last_of_equals_left(request: Request, division: Division) {
+  leavers = sticky_leavers(request, division)
+  for left in leavers {
+    for at in left..request.items.size {
+      if request.items[at] == request.items[left] { expect leavers.has(at) }
+    }
+  }
 }
 
 fn has_no_home(item: Item, group_count: Int) -> Bool {
@@ -162,10 +192,12 @@ fn expect_rules_hold(request: Request) {
   expect_none_made_way_for_its_equal(request, division)
 
   groups = division.groups.map(group => group.items)
-  pinned = with_pins_for_marks(request)
+  pinned = with_pins_where_stuck(request, division)
+  expect pin_count(pinned) == pin_count(with_pins_for_marks(request))
+  expect_the_last_of_equals_left(request, division)
   expect is_permitted(pinned, groups)
   expect not could_be_improved(pinned, groups)
-  if could_all_stay(pinned) { expect division.moved == [] }
+  if could_all_stay(with_pins_for_marks(request)) { expect division.moved == [] }
 }
 
 type GroupCount = Int where 1 <= it <= 6
@@ -342,22 +374,58 @@ test "the other items are divided around a sticky one as around a pinned one" (
   group_count: GroupCount,
 ) {
   for request in each_sticky_request(seed, group_count).filter(can_be_met) {
-    expect answer(request) == answer(with_pins_for_marks(request))
+    division = answer(request)
+    expect division == answer(with_pins_where_stuck(request, division))
   }
 }
 
-test "the weights never decide which sticky items stay" (seed: u32, group_count: GroupCount) {
+test "the weights never decide how many sticky items leave" (seed: u32, group_count: GroupCount) {
   for request in each_sticky_request(seed, group_count).filter(can_be_met) {
     alike = Request { ..request, items: request.items.map(item => Item { ..item, weight: 1 }) }
-    expect sticky_leavers(request) == sticky_leavers(alike)
-    if not request.equal_counts { expect sticky_leavers(request) == [] }
+    leavers = sticky_leavers(request, answer(request))
+    expect leavers.size == sticky_leavers(alike, answer(alike)).size
+    if not request.equal_counts { expect leavers == [] }
   }
 }
 
-fn sticky_leavers(request: Request) -> List<Int> {
-  answer(request).moved.filter(at => {
-    request.items[at].sticky and not has_no_home(request.items[at], request.group_count)
+// Up to 24 items, each of which is pinned or sticky. Most were in the first groups.
+fn crowded_request(seed: u32, range: Int, group_count: Int, method: Method) -> Request {
+  var rng = random.new(seed)
+  items = List.filled_by(rng.below(25), _ => Item {
+    weight: rng.below(range) >> rng.below(4),
+    pin: if rng.below(8) == 0 { rng.below(group_count) } else { none },
+    last_group: rng.below(1 + rng.below(group_count)),
+    sticky: true,
   })
+
+  Request { items, group_count, method, equal_counts: true }
+}
+
+test "the order of crowded sticky items changes no load" (seed: u32, group_count: GroupCount) {
+  request = crowded_request(seed, each(5, 1000), group_count, each(Method.all))
+  if not can_be_met(request) { return }
+
+  var shuffled = copy request, rng = random.new(Int(seed) + 1)
+  rng.shuffle(edit shuffled.items)
+  expect answer(shuffled).groups.map(group => group.load)
+    == answer(request).groups.map(group => group.load)
+}
+
+test "in two groups, no sticky item that stayed should have left in place of one that did" (
+  seed: u32,
+) {
+  request = crowded_request(seed, each(5, 1000), 2, each(Method.all))
+  if not can_be_met(request) { return }
+
+  division = answer(request)
+  groups = division.groups.map(group => group.items)
+  for left in sticky_leavers(request, division) {
+    (away, home) = (division.group_of[left], 1 - division.group_of[left])
+    for stayed in groups[home].filter(at => request.items[at].pin is none) {
+      traded = after_move(after_move(groups, left, away, home), stayed, home, away)
+      expect spread(loads_of(request, traded)) >= division.gap
+    }
+  }
 }
 
 test "the mark changes nothing on an item that's pinned, that's new or whose group is gone" (
