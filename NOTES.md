@@ -1,7 +1,7 @@
 # Notes
 
 ## Open questions about the spec
-- What should happen if I ask for equal counts, and they can't be had with every sticky item in its last group? The ticket says that a sticky item stays, but rules 3 and 12 say that the counts are equal and that last groups don't get a request refused. For now those rules win, and as few sticky items leave as the counts need. The alternative is to refuse the request, as with pins.
+None.
 
 ## Rules that must always hold
 1. Each of my items is in exactly one group, and I get as many groups as I asked for.
@@ -18,13 +18,14 @@
 12. Whatever last groups I give, all of these rules hold, and only a negative one can get my request refused. An item with a last group is free unless it's pinned, or is sticky and in that group.
 13. If every item has a last group, and leaving them all there keeps these rules, nothing moves.
 14. If an unpinned item left a group, no unpinned item of the same weight came into that group.
-15. An unpinned sticky item never leaves its last group just to even out the loads. It only leaves if that group is gone, or if equal counts leave no room for it beside the pinned items and the sticky ones that stay.
+15. An unpinned sticky item never leaves its last group just to even out the loads. It only leaves if that group is gone, or if equal counts leave no room for it beside the pinned items and the sticky ones that stay. No more of them leave than the counts need.
 16. The sticky mark changes nothing on an item that's pinned, that has no last group, or whose last group is gone.
 
 ## Other rules that a user would notice
 - With equal counts, and items that are pinned or stay in their last groups, differencing first fills every group to the count of the fullest, greedily and with the lightest items, and only differences the rest.
 - With equal counts, a group that's too full gives up the unpinned items that come last in the list, and they're placed as new ones are. Moves and swaps can still bring them back.
-- With equal counts, the places go to pinned items first, then to sticky ones in the order of the list, and then to the others. A sticky item that gets no place is treated as if it had no mark.
+- With equal counts, the places go to pinned items first, then to sticky ones, and then to the others. A sticky item that gets no place is treated as if it had no mark.
+- If only some of the groups that are crowded with sticky items can keep one more than the rest, those whose pinned and sticky items are lightest on average do.
 - A pinned item's last group, or one that's gone, changes only `moved`. If no other item has one, the groups are those of a request with no last groups.
 - Asking for more groups than items isn't an error, up to 1,000,000 groups, and nor is an empty list. Some groups are then empty.
 - If a request has several problems, the one reported is a group count below one or too many groups, or else the first that's met going through the items. An item's weight is checked first, then its pin, then its last group, and then the total so far. Pins that prevent equal counts come last.

@@ -100,7 +100,7 @@ By either method, with or without equal counts:
 - The mark changes nothing on an item that has no last group, or whose last group is gone. Those are placed, moved and swapped like any new item.
 - A pin wins over a last group, sticky or not.
 
-**Equal counts come before the mark,** since last groups never prevent them. A group that's too full gives up its other unpinned items first. If there's still no room for all of the sticky ones, those that come last in your list leave, and are listed as moved. The weights have no say in which those are.
+**Equal counts come before the mark,** since last groups never prevent them. A group that's too full gives up its other unpinned items first. If there's still no room for all of the sticky ones, as few leave as the counts need, and they're listed as moved. The weights decide which, so that the loads come out even, though **it isn't always the best choice.** Among equal weights in one group, the last in your list go. With all 400 tests sticky, a ninth machine takes 44 of them, and leaves a median gap of 0.1% of an even share.
 
 **The mark can leave a larger gap.** Sticky weights of 8 and 7 in one group, with 2 and 1 in the other, keep their gap of 12, though without the marks it would be 0. A few marks among many items cost little. With 20 of the 400 tests marked, the median gaps in the table above stay under 0.004%.
 

@@ -5,6 +5,7 @@ pub module
 part promises, sticky, proofs/evenload, proofs/homes, proofs/others, proofs/staying, proofs/sticky
 
 import ./choice { counts_after, is_placeable, places_each }
+import ./crowding
 import ./differencing
 import ./equals
 import ./greedy
@@ -158,7 +159,7 @@ pub fn divide(
   }
 
   claim if succeeds and equal_counts and items.any(item => item.sticky) {
-    pinned_while_there_is_room(
+    pinned_for_equal_counts(
       without_marks(items),
       sticky_homes(items, group_count),
       group_count,

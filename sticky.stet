@@ -15,7 +15,7 @@ fn with_sticky_pinned(items: [Item], group_count: Int, equal_counts: Bool) -> Li
   claim if succeeds { has_pins_for_marks(result, items, group_count, equal_counts) }
   claim if succeeds and equal_counts { pins_fit(result, group_count) }
   claim if succeeds and equal_counts {
-    pinned_while_there_is_room(
+    pinned_for_equal_counts(
       without_marks(items),
       sticky_homes(items, group_count),
       group_count,
@@ -27,15 +27,89 @@ fn with_sticky_pinned(items: [Item], group_count: Int, equal_counts: Bool) -> Li
   unmarked = items.map(item => Item { ..item, sticky: false })
   homes = items.map(item => if item.sticky { home_of(item, group_count) } else { none })
   prove unmarked == without_marks(items) and homes == sticky_homes(items, group_count)
-  if equal_counts {
-    return pinned_while_there_is_room(unmarked, homes, group_count)
-  }
+  if equal_counts { return pinned_for_equal_counts(unmarked, homes, group_count) }
 
   List.filled_by(items.size, at => Item { ..unmarked[at], pin: homes[at] else items[at].pin })
 }
 
-// Goes down the list, and pins each item to its entry in `homes`. A last group mustn't prevent
-// equal counts, so an item that they leave no room for stays unpinned.
+// Pins as many items to their entries in `homes` as equal counts leave room for, since a last group
+// mustn't prevent those. If that isn't all of them, the weights decide which.
+fn pinned_for_equal_counts(items: [Item], homes: [Int?], group_count: Int) -> List<Item>
+    fails Problem {
+  proved require can_be_divided(items, group_count) and homes.size == items.size
+  proved require are_groups(homes, group_count)
+  proved require every at, home in homes { home is none or items[at].pin is none }
+  claim if fails problem {
+    problem == :pins_prevent_equal_counts and pins_rule_out_equal_counts(items, group_count)
+  }
+
+  claim if succeeds {
+    has_gained_pins(result, items, homes) and pins_fit(result, group_count)
+  }
+
+  claim if succeeds {
+    every at, home in homes {
+      if home is some(group) and result[at].pin is none {
+        has_no_room(at, group, result, group_count)
+      }
+    }
+  }
+
+  claim never panics
+
+  in_list_order = pinned_while_there_is_room(items, homes, group_count)
+  if unmet(homes, in_list_order).all(home => home is none) { return in_list_order }
+
+  // The choice is only a proposal, so any other item that still has room is pinned too.
+  chosen = homes_for_even_loads(items, homes, group_count)
+  pinned = pinned_while_there_is_room(items, chosen, group_count)
+  pinned_while_there_is_room(pinned, unmet(homes, pinned), group_count)
+}
+
+// Returns `homes` without the entries of the items that are pinned.
+fn unmet(homes: [Int?], items: [Item]) -> List<Int?> {
+  List.filled_by(items.size, at => if items[at].pin is none { homes[at] } else { none })
+}
+
+// Returns `homes` without the entries of the items that had better leave. Of those that have the
+// same weight and home, they're the last in the list.
+fn homes_for_even_loads(items: [Item], homes: [Int?], group_count: Int) -> List<Int?>
+    fails Problem {
+  var trial = List.filled_by(items.size, at => Item { ..items[at], last_group: homes[at] })
+  sort_lightest_homes_first(edit trial, group_count)
+  layout = first_layout(trial, group_count, :greedy, equal_counts: true, has_homes: true)
+  var stayers = crowding.count_stayers(layout, trial.map(item => item.last_group))
+
+  var chosen = List<Int?>.filled(items.size, none)
+  for at, home in homes {
+    group = home else continue
+    if edit stayers.get((items[at].weight, group)) is some(left) and left > 0 {
+      left -= 1
+      chosen[at] = group
+    }
+  }
+
+  chosen
+}
+
+// When some groups may have one more item than others, the first to ask get those places. So this
+// starts with the groups whose items are lightest on average. Ties leave nothing to the list's
+// order.
+fn sort_lightest_homes_first(edit items: List<Item>, group_count: Int) {
+  var tallies = List.filled(group_count, Tally {})
+  for item in items {
+    group = item.pin else item.last_group else continue
+    tallies[group] = tallies[group].with_item(item.weight)
+  }
+
+  means = tallies.map(tally => tally.load / max(tally.count, 1))
+  items.sort_by(item => {
+    home = item.last_group else 0
+    (means[home], home, item.weight)
+  })
+}
+
+// Goes down the list, and pins each item to its entry in `homes` if equal counts leave room for it.
 fn pinned_while_there_is_room(take items: List<Item>, homes: [Int?], group_count: Int) -> List<Item>
     fails Problem {
   proved require can_be_divided(items, group_count) and homes.size == items.size

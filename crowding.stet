@@ -1,0 +1,59 @@
+// Chooses which sticky items stay in a home that has no room for all of them, by trying them out.
+
+import ./improve { try_swap }
+import ./layout { Layout }
+import ./quota { are_groups }
+
+// The loads come out close after a few rounds, and the best choice isn't promised.
+const round_limit = 8
+
+// A weight and a home.
+pub type Place = (Int, Int)
+
+// `layout` is a trial division in which the sticky items are free, and `homes` has each item's home
+// if it's sticky. Evens out the loads without changing how many stay in each home, and returns how
+// many of each weight then do.
+pub fn count_stayers(take layout: Layout, homes: [Int?]) -> Map<Place, Int> {
+  proved require every placed in layout.free { 0 <= placed.item < homes.size }
+  proved require are_groups(homes, layout.tallies.size)
+  claim never panics
+  claim terminates
+
+  layout.sort_free()
+  home_at = layout.free.map(placed => homes[placed.item])
+  positions = List.filled_by(home_at.size, at => at)
+  var housemates = List.filled(layout.tallies.size, List<Int>())
+  for at, home in home_at {
+    if home is some(group) { housemates[group].push(at) }
+  }
+
+  for _ in 0..round_limit {
+    // Items with the same home can trade places, and so can any two that aren't staying.
+    traded = comb_each(edit layout, housemates)
+    loose = positions.filter(at => home_at[at] != layout.free[at].group)
+    if not comb_each(edit layout, [loose]) and not traded { break }
+  }
+
+  var stayers = Map<Place, Int>()
+  for at, placed in layout.free {
+    if home_at[at] == placed.group { stayers.increment((placed.weight, placed.group)) }
+  }
+
+  stayers
+}
+
+// Tries swaps within each list of positions, far apart at first and then ever closer, and returns
+// whether it made any. The lists take turns, so that the first doesn't use up a group's slack.
+fn comb_each(edit layout: Layout, lists: [List<Int>]) -> Bool {
+  var stride = lists.map(list => list.size).max() else 0, swapped = false
+  while stride > 1 {
+    stride = stride * 2 / 3
+    for list in lists {
+      for at in stride..list.size {
+        if try_swap(edit layout, list[at - stride], list[at]) { swapped = true }
+      }
+    }
+  }
+
+  swapped
+}
