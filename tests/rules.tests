@@ -202,7 +202,10 @@ fn expect_rules_hold(request: Request) {
 
 type GroupCount = Int where 1 <= it <= 6
 
-test "the rules hold for any request" (drawn: List<(u16, u8?)>, group_count: GroupCount) {
+// Trying every swap takes the cube of this size. test/large.stet checks longer lists.
+type DrawnItems = List<(u16, u8?)> where it.size <= 100
+
+test "the rules hold for any request" (drawn: DrawnItems, group_count: GroupCount) {
   items = drawn.map(((weight, pin)) => Item { weight, pin: pin.map(n => Int(n) % group_count) })
   expect_rules_hold(Request {
     items,
