@@ -5,8 +5,12 @@
 // Swapping two items narrows it exactly when the heavier item also has the larger rest. So no swap
 // helps any pair of groups once the rests rise as the weights fall, and getting there is a sort.
 
+import ./deal
 import ./layout { Layout, have_same_items }
 import ./quota { counts_are_within_one }
+
+// Most layouts settle in far fewer rounds. One that hasn't is dealt afresh, if that's more even.
+const rounds_between_deals = 32
 
 // Whether moving a free item to a group is permitted, and brings the two groups closer together.
 pub spec fn move_helps(layout: Layout, at: Int, to: Int, equal_counts: Bool) -> Bool {
@@ -58,6 +62,7 @@ pub fn settle(edit layout: Layout, equal_counts: Bool) {
   claim never panics
   claim terminates
 
+  var rounds = 0
   loop {
     invariant if nothing_helps(old layout, equal_counts) { is_reordering(layout, old layout) }
     decreases unevenness(layout)
@@ -73,7 +78,31 @@ pub fn settle(edit layout: Layout, equal_counts: Bool) {
       proof neighbors_settle_all(layout)
       return
     }
+
+    rounds = (rounds + 1) % rounds_between_deals
+    if rounds == 0 { try_deal(edit layout) }
   }
+}
+
+// Takes a new deal of the free items, if it keeps each group's count and evens out the loads.
+fn try_deal(edit layout: Layout) {
+  claim have_same_items(layout, old layout)
+  claim if counts_are_within_one(old layout.tallies) { counts_are_within_one(layout.tallies) }
+  claim unevenness(layout) <= unevenness(old layout)
+  claim never panics
+
+  var dealt = copy layout
+  for at, group in deal.choose_groups(layout) { dealt.move(at, group) }
+
+  keeps_counts = dealt.tallies.map(tally => tally.count) == layout.tallies.map(tally => tally.count)
+  if keeps_counts and squared_loads(dealt) < squared_loads(layout) { layout = dealt }
+}
+
+fn squared_loads(layout: Layout) -> i128 {
+  claim result == unevenness(layout)
+  claim never panics
+
+  layout.tallies.sum(tally => i128(tally.load) * tally.load)
 }
 
 // In a sorted layout, this tells whether any swap helps, for a small part of what `comb` costs.

@@ -1,3 +1,4 @@
+import random
 import ./layout { Placed }
 
 // Settles a layout that starts with these weights in these groups, and returns its loads.
@@ -50,4 +51,16 @@ test "items that are far from where they belong get there in a few rounds" {
   }
 
   expect layout.tallies.all(tally => tally.load == 999)
+}
+
+test "a deal that's no more even is turned down" (seed: u32) {
+  var rng = random.new(seed), layout = Layout.new(1 + rng.below(6))
+  for item in 0..rng.below(20) {
+    layout.place(Placed { item, weight: rng.below(100), group: rng.below(layout.tallies.size) })
+  }
+
+  settle(edit layout, false)
+  settled = copy layout
+  try_deal(edit layout)
+  expect layout.free == settled.free or squared_loads(layout) < squared_loads(settled)
 }
