@@ -1,7 +1,7 @@
 // Chooses which sticky items stay in a home that has no room for all of them, by trying them out.
 
 import ./improve { try_swap }
-import ./layout { Layout }
+import ./layout { Layout, have_same_items }
 import ./quota { are_groups }
 
 // The loads come out close after a few rounds, and the best choice isn't promised.
@@ -24,6 +24,9 @@ pub fn count_stayers(take layout: Layout, homes: [Int?]) -> Map<Place, Int> {
   positions = List.filled_by(home_at.size, at => at)
   var housemates = List.filled(layout.tallies.size, List<Int>())
   for at, home in home_at {
+    invariant housemates.size == layout.tallies.size and are_positions(housemates, at)
+    invariant every list in housemates { list.size <= at }
+
     if home is some(group) { housemates[group].push(at) }
   }
 
@@ -36,6 +39,8 @@ pub fn count_stayers(take layout: Layout, homes: [Int?]) -> Map<Place, Int> {
 
   var stayers = Map<Place, Int>()
   for at, placed in layout.free {
+    invariant stayers.size <= at and every _, count in stayers { 0 <= count <= at }
+
     if home_at[at] == placed.group { stayers.increment((placed.weight, placed.group)) }
   }
 
@@ -45,6 +50,11 @@ pub fn count_stayers(take layout: Layout, homes: [Int?]) -> Map<Place, Int> {
 // Tries swaps within each list of positions, far apart at first and then ever closer, and returns
 // whether it made any. The lists take turns, so that the first doesn't use up a group's slack.
 fn comb_each(edit layout: Layout, lists: [List<Int>]) -> Bool {
+  proved require are_positions(lists, layout.free.size)
+  claim have_same_items(layout, old layout)
+  claim never panics
+  claim terminates
+
   var stride = lists.map(list => list.size).max() else 0, swapped = false
   while stride > 1 {
     stride = stride * 2 / 3
@@ -56,4 +66,10 @@ fn comb_each(edit layout: Layout, lists: [List<Int>]) -> Bool {
   }
 
   swapped
+}
+
+spec fn are_positions(lists: [List<Int>], size: Int) -> Bool {
+  every list in lists {
+    every at in list { 0 <= at < size }
+  }
 }

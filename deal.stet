@@ -6,6 +6,8 @@
 //
 // It's only a proposal, so floats are close enough.
 
+part proofs/deal
+
 import ./layout { Layout }
 
 // A deal is meant to cost about as much as a round of swaps. So it only looks back over the items
@@ -50,11 +52,15 @@ pub fn choose_groups(layout: Layout) -> List<Int> {
   // What one hand is over or short by is made up by the next, so that it doesn't pile up.
   var owed = 0.0
   for pool in pools_of(hands, cards) {
+    invariant deck.is_part_of(cards.size) and are_groups(groups, layout)
+
     pooled = waiting.first_items(pool.size)
     waiting = waiting[pooled.size..]
     for hand in pooled {
+      invariant deck.is_part_of(cards.size) and are_groups(groups, layout)
+
       owed += pool.mean() - hand.fixed_load
-      for card in deck.draw(hand.count, owed) {
+      for card in deck.draw(hand.count, owed, proof_only(cards.size)) {
         groups[card.at] = hand.group
         owed -= card.weight
       }
@@ -67,6 +73,8 @@ pub fn choose_groups(layout: Layout) -> List<Int> {
 // Returns the groups that have free items, starting with those whose items are heaviest on average.
 fn hands_of(layout: Layout, cards: [Card]) -> List<Hand> {
   proved require cards.size == layout.free.size
+  claim every hand in result { 0 <= hand.group < layout.tallies.size and hand.count >= 0 }
+  claim never panics
 
   var hands = List.filled_by(layout.tallies.size, group => Hand {
     group,
@@ -76,6 +84,9 @@ fn hands_of(layout: Layout, cards: [Card]) -> List<Hand> {
   })
 
   for at, placed in layout.free {
+    invariant hands.size == layout.tallies.size
+    invariant every hand in hands { 0 <= hand.group < hands.size and 0 <= hand.count <= at }
+
     edit hand = hands[placed.group]
     hand.count += 1
     hand.weight += cards[at].weight
@@ -90,13 +101,23 @@ fn hands_of(layout: Layout, cards: [Card]) -> List<Hand> {
 // Supposes that each hand in turn takes the heaviest cards that are left. One that's then heavier
 // than a later hand can share with it, but one that's lighter has all that it could get.
 fn pools_of(hands: [Hand], cards: [Card]) -> List<Pool> {
+  proved require every hand in hands { hand.count >= 0 }
+  claim every pool in result { pool.size >= 1 }
+  claim never panics
+  claim terminates
+
   var pools = List<Pool>(), left = cards
-  for hand in hands {
+  for at, hand in hands {
+    invariant pools.sum(pool => pool.size) == at and every pool in pools { pool.size >= 1 }
+
     taken = left.first_items(hand.count)
     left = left[taken.size..]
 
     var pool = Pool { load: hand.fixed_load + taken.sum(card => card.weight), size: 1 }
     while pools.last() is some(earlier) and earlier.mean() > pool.mean() {
+      invariant pools.sum(other => other.size) + pool.size == at + 1
+      invariant pool.size >= 1 and every other in pools { other.size >= 1 }
+
       pool = Pool { load: earlier.load + pool.load, size: earlier.size + pool.size }
       _ = pools.pop()
     }
@@ -111,19 +132,28 @@ fn Pool.mean(self) -> F64 { @load / F64(@size) }
 
 // Removes `count` cards that add up to just over `wanted`, or as near as they can. They're as alike
 // as possible, which leaves both heavier and lighter ones for the later hands.
-fn Deck.draw(edit self, count: Int, wanted: F64) -> List<Card> {
+fn Deck.draw(edit self, count: Int, wanted: F64, size: ProofOnly<Int>) -> List<Card> {
+  proved require count >= 0 and @is_part_of(size)
+  claim @is_part_of(size) and are_cards(result, size)
+  claim never panics
+  claim terminates
+
   // The hand starts as the next `count` cards, and this is how much too heavy it is.
   var excess = @ahead.last_items(count).sum(card => card.weight) - wanted
   while @ahead.size < count or (excess < 0.0 and @steps_back_left > 0) {
+    invariant @is_part_of(size)
+
     card = @passed.pop() else break
     excess += card.weight - (@ahead.get(@ahead.size - count)?.weight else 0.0)
     @ahead.push(card)
-    @steps_back_left -= 1
+    if @steps_back_left > 0 { @steps_back_left -= 1 }
   }
 
   // Each card is passed over if the first one after the hand would do in its place.
   var drawn = List<Card>()
   while drawn.size < count and @ahead.pop() is some(card) {
+    invariant @is_part_of(size) and are_cards(drawn, size)
+
     if @ahead.get(@ahead.size - (count - drawn.size)) is some(next)
         and card.weight - next.weight <= excess {
       excess -= card.weight - next.weight

@@ -477,6 +477,7 @@ fn first_layout(
 
   claim if succeeds and method == :differencing { differencing.choose_groups called }
   claim if succeeds and method == :greedy { greedy.choose_groups called }
+  claim if method == :greedy { differencing.choose_groups never called }
   claim never panics
 
   var layout = Layout.new(group_count)

@@ -6,7 +6,7 @@
 // helps any pair of groups once the rests rise as the weights fall, and getting there is a sort.
 
 import ./deal
-import ./layout { Layout, have_same_items }
+import ./layout { Layout, have_same_items, total_load }
 import ./quota { counts_are_within_one }
 
 // Most layouts settle in far fewer rounds. One that hasn't is dealt afresh, if that's more even.
@@ -102,7 +102,15 @@ fn squared_loads(layout: Layout) -> i128 {
   claim result == unevenness(layout)
   claim never panics
 
-  layout.tallies.sum(tally => i128(tally.load) * tally.load)
+  var sum: i128 = 0
+  for at, tally in layout.tallies {
+    invariant sum == layout.tallies[..at].sum(done => done.load * done.load)
+    invariant sum <= total_load(layout.tallies[..at]) * Int.max_value()
+
+    sum += i128(tally.load) * tally.load
+  }
+
+  sum
 }
 
 // In a sorted layout, this tells whether any swap helps, for a small part of what `comb` costs.

@@ -18,7 +18,7 @@ type Load = Int where it >= 0
 // Returns a lead for each group. The free items have to be listed heaviest first.
 pub fn find(layout: Layout, equal_counts: Bool) -> List<Lead> {
   claim result.size == layout.tallies.size
-  claim every lead in result { 0 <= lead.taker < layout.tallies.size and lead.gain >= 0 }
+  claim every lead in result { 0 <= lead.taker < layout.tallies.size }
   claim never panics
   claim terminates
 
@@ -31,6 +31,10 @@ pub fn find(layout: Layout, equal_counts: Bool) -> List<Lead> {
   var leads = List.filled(layout.tallies.size, Lead { taker: lightest, gain: 0 })
   var offers = offers_worth_taking(layout)
   for at, placed in layout.free {
+    invariant leads.size == layout.tallies.size
+    invariant every lead in leads { 0 <= lead.taker < layout.tallies.size }
+    invariant every offer in offers { 0 <= offer.group < layout.tallies.size }
+
     edit lead = leads[placed.group]
     if placed.weight <= lead.gain { continue }
 

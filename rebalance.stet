@@ -70,6 +70,7 @@ fn pair_off(edit layout: Layout, equal_counts: Bool) -> Bool {
   var round = Round { members: members_by_group(layout), is_paired: List.filled(loads.size, false) }
   var light = 0, heavy = order.size - 1
   while light < heavy {
+    invariant only_improves(layout, old layout, equal_counts) and round.is_for(layout)
     decreases (heavy - light, Int(round.leads.is_empty()))
 
     (giver, taker) = (order[heavy], order[light])
@@ -108,6 +109,13 @@ fn Round.try_pair(
   bar: Int,
   equal_counts: Bool,
 ) -> Bool {
+  proved require @is_for(layout)
+  proved require 0 <= giver < layout.tallies.size and 0 <= taker < layout.tallies.size
+  proved require not equal_counts or counts_are_within_one(layout.tallies)
+  claim only_improves(layout, old layout, equal_counts)
+  claim @is_for(layout) and @leads == old @leads
+  claim never panics
+
   if @is_paired[taker] { return false }
 
   load = layout.tallies[giver].load

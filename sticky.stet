@@ -22,6 +22,7 @@ fn with_sticky_pinned(items: [Item], group_count: Int, equal_counts: Bool) -> Li
     ) returns same and same == result
   }
 
+  claim differencing.choose_groups never called
   claim never panics
 
   unmarked = items.map(item => Item { ..item, sticky: false })
@@ -55,6 +56,7 @@ fn pinned_for_equal_counts(items: [Item], homes: [Int?], group_count: Int) -> Li
     }
   }
 
+  claim differencing.choose_groups never called
   claim never panics
 
   in_list_order = pinned_while_there_is_room(items, homes, group_count)
@@ -63,11 +65,17 @@ fn pinned_for_equal_counts(items: [Item], homes: [Int?], group_count: Int) -> Li
   // The choice is only a proposal, so any other item that still has room is pinned too.
   chosen = homes_for_even_loads(items, homes, group_count)
   pinned = pinned_while_there_is_room(items, chosen, group_count)
+  proof pins_change_no_weights(pinned, items, chosen, group_count)
   pinned_while_there_is_room(pinned, unmet(homes, pinned), group_count)
 }
 
 // Returns `homes` without the entries of the items that are pinned.
 fn unmet(homes: [Int?], items: [Item]) -> List<Int?> {
+  proved require homes.size == items.size
+  claim result.size == homes.size and every at, home in result {
+    home == if items[at].pin is none { homes[at] } else { none }
+  }
+
   List.filled_by(items.size, at => if items[at].pin is none { homes[at] } else { none })
 }
 
@@ -75,13 +83,25 @@ fn unmet(homes: [Int?], items: [Item]) -> List<Int?> {
 // same weight and home, they're the last in the list.
 fn homes_for_even_loads(items: [Item], homes: [Int?], group_count: Int) -> List<Int?>
     fails Problem {
+  proved require can_be_divided(items, group_count) and pins_fit(items, group_count)
+  proved require homes.size == items.size and are_groups(homes, group_count)
+  claim succeeds
+  claim if succeeds { is_choice_of(result, homes) }
+  claim differencing.choose_groups never called
+  claim never panics
+
   var trial = List.filled_by(items.size, at => Item { ..items[at], last_group: homes[at] })
+  proof last_groups_change_no_pins(trial, items, homes, group_count)
+  spec unsorted = trial
   sort_lightest_homes_first(edit trial, group_count)
+  proof order_changes_no_pins(trial, unsorted, group_count)
   layout = first_layout(trial, group_count, :greedy, equal_counts: true, has_homes: true)
   var stayers = crowding.count_stayers(layout, trial.map(item => item.last_group))
 
   var chosen = List<Int?>.filled(items.size, none)
   for at, home in homes {
+    invariant is_choice_of(chosen, homes)
+
     group = home else continue
     if edit stayers.get((items[at].weight, group)) is some(left) and left > 0 {
       left -= 1
@@ -96,8 +116,17 @@ fn homes_for_even_loads(items: [Item], homes: [Int?], group_count: Int) -> List<
 // starts with the groups whose items are lightest on average. Ties leave nothing to the list's
 // order.
 fn sort_lightest_homes_first(edit items: List<Item>, group_count: Int) {
+  proved require is_trial(items, group_count)
+  claim is_permutation(items, old items)
+  claim never panics
+
   var tallies = List.filled(group_count, Tally {})
-  for item in items {
+  for at, item in items {
+    invariant tallies.size == group_count
+    invariant every tally in tallies {
+      0 <= tally.load <= items[..at].sum(done => done.weight) and 0 <= tally.count <= at
+    }
+
     group = item.pin else item.last_group else continue
     tallies[group] = tallies[group].with_item(item.weight)
   }
@@ -119,6 +148,7 @@ fn pinned_while_there_is_room(take items: List<Item>, homes: [Int?], group_count
     problem == :pins_prevent_equal_counts and pins_rule_out_equal_counts(old items, group_count)
   }
 
+  claim succeeds == pins_fit(old items, group_count)
   claim if succeeds {
     has_gained_pins(result, old items, homes) and pins_fit(result, group_count)
   }
@@ -141,6 +171,7 @@ fn pinned_while_there_is_room(take items: List<Item>, homes: [Int?], group_count
   }
 
   var counts = layout.tallies.map(tally => tally.count)
+  proof a_quota_fits_the_pins(quota, counts, items, group_count)
   for at, home in homes {
     invariant has_gained_pins(items, old items, homes) and items[at..] == (old items)[at..]
     invariant is_quota_for(quota, counts, items, group_count)

@@ -22,3 +22,13 @@ spec fn Pair.is_in(self, layout: Layout) -> Bool {
     and (every given in @gives { given.is_in(layout) })
     and every taken in @takes { taken.is_in(layout) }
 }
+
+spec fn Round.is_for(self, layout: Layout) -> Bool {
+  @members.size == layout.tallies.size
+    and @is_paired.size == layout.tallies.size
+    and (@leads.is_empty() or @leads.size == layout.tallies.size)
+    and (every lead in @leads { 0 <= lead.taker < layout.tallies.size })
+    and every group in @members {
+      every member in group { member.is_in(layout) }
+    }
+}

@@ -50,6 +50,18 @@ spec fn has_gained_pins(items: [Item], before: [Item], homes: [Int?]) -> Bool {
   }
 }
 
+// Each entry is as it is in `homes`, or has been dropped.
+spec fn is_choice_of(chosen: [Int?], homes: [Int?]) -> Bool {
+  chosen.size == homes.size and every at, home in chosen { home is none or home == homes[at] }
+}
+
+// The items can be divided with equal counts, and none has a last group that's gone.
+spec fn is_trial(items: [Item], group_count: Int) -> Bool {
+  can_be_divided(items, group_count)
+    and pins_fit(items, group_count)
+    and every item in items { last_of(item) < group_count }
+}
+
 spec fn is_quota_for(limit: Quota, counts: [Int], items: [Item], group_count: Int) -> Bool {
   counts.size == group_count
     and (every g, count in counts { count == pinned_to(g, items) })
@@ -74,6 +86,31 @@ spec fn only_marks_differ(pinned: [Item], items: [Item], group_count: Int) -> Bo
   pinned.size == items.size and every at, item in items {
     pinned[at] == without_mark(item, sticks(item, group_count) and pinned[at].pin is not none)
   }
+}
+
+proof fn last_groups_change_no_pins(trial: [Item], items: [Item], homes: [Int?], group_count: Int) {
+  require can_be_divided(items, group_count), pins_fit(items, group_count)
+  require trial.size == items.size, homes.size == items.size, are_groups(homes, group_count)
+  require every at, item in trial { item == Item { ..items[at], last_group: homes[at] } }
+  claim is_trial(trial, group_count)
+
+  prove trial.sum(item => item.weight) == items.sum(item => item.weight)
+  prove every g in 0..group_count { pinned_to(g, trial) == pinned_to(g, items) }
+}
+
+proof fn order_changes_no_pins(trial: [Item], unsorted: [Item], group_count: Int) {
+  require is_trial(unsorted, group_count), is_permutation(trial, unsorted)
+  claim is_trial(trial, group_count)
+
+  prove every g in 0..group_count { pinned_to(g, trial) == pinned_to(g, unsorted) }
+}
+
+proof fn pins_change_no_weights(pinned: [Item], items: [Item], homes: [Int?], group_count: Int) {
+  require can_be_divided(items, group_count), are_groups(homes, group_count)
+  require has_gained_pins(pinned, items, homes)
+  claim can_be_divided(pinned, group_count)
+
+  prove pinned.sum(item => item.weight) == items.sum(item => item.weight)
 }
 
 proof fn a_quota_fits_the_pins(limit: Quota, counts: [Int], items: [Item], group_count: Int) {
