@@ -3,6 +3,7 @@
 pub module
 
 part promises, sticky, proofs/evenload, proofs/homes, proofs/others, proofs/staying, proofs/sticky
+part proofs/fewest
 
 import ./choice { counts_after, is_placeable, places_each }
 import ./crowding
@@ -110,6 +111,7 @@ pub fn divide(
   claim if succeeds and equal_counts { has_sizes_within_one(result) }
   claim if succeeds and not equal_counts { keeps_pins(result, as_pinned(items, group_count)) }
   claim if succeeds { sticky_items_only_leave_for_counts(result, items) }
+  claim if succeeds and equal_counts { fewest_sticky_items_leave(result, items) }
   claim if succeeds and not equal_counts {
     shares_out_weightless(result, as_pinned(items, group_count))
   }
@@ -178,6 +180,7 @@ pub fn divide(
   if not items.any(item => item.sticky) {
     division = divide_unmarked(items, total, group_count, method, equal_counts)
     proof nothing_to_pin(items, group_count, equal_counts)
+    proof none_can_leave(division, items)
     proof holds_with_the_marks(division, items, items, group_count, equal_counts)
     return division
   }
@@ -186,6 +189,7 @@ pub fn divide(
   proof can_still_be_divided(pinned, items, group_count)
   division = divide_unmarked(pinned, total, group_count, method, equal_counts)
   proof holds_with_the_marks(division, pinned, items, group_count, equal_counts)
+  proof if equal_counts { no_rival_keeps_more(division, pinned, items) }
   division
 }
 

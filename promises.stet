@@ -127,6 +127,25 @@ pub spec fn sticky_items_only_leave_for_counts(division: Division, items: [Item]
   }
 }
 
+// No way of dividing the items has equal counts, keeps the pins, and keeps more of the sticky
+// items.
+pub spec fn fewest_sticky_items_leave(division: Division, items: [Item]) -> Bool {
+  group_count = division.groups.size
+  every rival: List<Int> {
+    if meets_pins_and_counts(rival, items, group_count) {
+      stuck_count(rival, items, group_count) <= stuck_count(division.group_of, items, group_count)
+    }
+  }
+}
+
+pub spec fn stuck_count(group_of: [Int], items: [Item], group_count: Int) -> Int {
+  range_list(0, items.size).count(at => {
+    items.get(at) is some(item)
+      and sticks(item, group_count)
+      and item.last_group == group_of.get(at)
+  })
+}
+
 pub spec fn has_no_room(at: Int, group: Int, items: [Item], group_count: Int) -> Bool {
   every rival: List<Int> {
     not (meets_pins_and_counts(rival, items, group_count) and rival.get(at) == group)

@@ -15,6 +15,10 @@ fn with_sticky_pinned(items: [Item], group_count: Int, equal_counts: Bool) -> Li
   claim if succeeds { has_pins_for_marks(result, items, group_count, equal_counts) }
   claim if succeeds and equal_counts { pins_fit(result, group_count) }
   claim if succeeds and equal_counts {
+    unmet_homes_are_full(result, sticky_homes(items, group_count), group_count)
+  }
+
+  claim if succeeds and equal_counts {
     pinned_for_equal_counts(
       without_marks(items),
       sticky_homes(items, group_count),
@@ -48,6 +52,7 @@ fn pinned_for_equal_counts(items: [Item], homes: [Int?], group_count: Int) -> Li
     has_gained_pins(result, items, homes) and pins_fit(result, group_count)
   }
 
+  claim if succeeds { unmet_homes_are_full(result, homes, group_count) }
   claim if succeeds {
     every at, home in homes {
       if home is some(group) and result[at].pin is none {
@@ -153,6 +158,7 @@ fn pinned_while_there_is_room(take items: List<Item>, homes: [Int?], group_count
     has_gained_pins(result, old items, homes) and pins_fit(result, group_count)
   }
 
+  claim if succeeds { unmet_homes_are_full(result, homes, group_count) }
   claim if succeeds {
     every at, home in homes {
       if home is some(group) and result[at].pin is none {
@@ -189,5 +195,7 @@ fn pinned_while_there_is_room(take items: List<Item>, homes: [Int?], group_count
 
   proof a_quota_fits_the_pins(quota, counts, items, group_count)
   proof full_groups_have_no_room(quota, counts, items, group_count)
+  prove counts == pin_counts(items, group_count)
+  prove turns_away(quota, items, homes, group_count)
   items
 }

@@ -100,3 +100,24 @@ proof fn even_wishes_are_met(
     if group is none and wanted[at] is some(g) { has_room_on_the_way(quota, counts, more, g) }
   }
 }
+
+// Groups of these equal `sizes` can't hold more than `counts` in all, if only the groups that the
+// quota has filled could do with more.
+pub proof fn full_groups_hold_the_most(quota: Quota, counts: [Int], sizes: [Int], held: [Int]) {
+  require sizes.size == counts.size, held.size == counts.size, are_within_one(sizes)
+  require quota.has_places(sizes.sum() - counts.sum(), counts)
+  require every g, count in counts {
+    held[g] <= sizes[g] and (held[g] <= count or not quota.has_room(count))
+  }
+
+  claim held.sum() <= counts.sum()
+
+  filled = counts.map(count => max(count, quota.share))
+  prove filled.sum() == counts.sum() + shortfall(quota.share, counts)
+  prove every size in sizes { quota.share <= size <= quota.share + 1 }
+  if quota.spare > 0 {
+    prove every g, count in counts { held[g] <= count }
+  } else {
+    prove every g, count in counts { held[g] + filled[g] <= count + sizes[g] }
+  }
+}
