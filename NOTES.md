@@ -23,7 +23,7 @@ None.
 
 ## Other rules that a user would notice
 - With equal counts, and items that are pinned or stay in their last groups, differencing first fills every group to the count of the fullest, greedily and with the lightest items, and only differences the rest.
-- With equal counts, a group that's too full gives up the unpinned items that come last in the list, and they're placed as new ones are. Moves and swaps can still bring them back.
+- With equal counts, a group that's too full gives up its items that are neither pinned nor sticky, starting from the end of the list, and they're placed as new ones are. Moves and swaps can still bring them back.
 - With equal counts, the places go to pinned items first, then to sticky ones, and then to the others. A sticky item that gets no place is treated as if it had no mark.
 - If only some of the groups that are crowded with sticky items can keep one more than the rest, those whose pinned and sticky items are lightest on average do.
 - A pinned item's last group, or one that's gone, changes only `moved`. If no other item has one, the groups are those of a request with no last groups.

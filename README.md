@@ -56,7 +56,7 @@ It fails with a `Problem`, which prints as a sentence: `:no_groups`, `:too_many_
 There are too many groups when their count is both over 1,000,000 and over the number of items. That limit is fixed.
 
 ## Starting from the last division
-Give each item the group that it was in last time, and most will stay there. An item without a `last_group` is new.
+Give each item the group that it was in last time, and usually most will stay there. An item without a `last_group` is new.
 
 ```stet
 var next = List.filled_by(items.size, at => Item { ..items[at], last_group: plan.group_of[at] })
@@ -79,14 +79,25 @@ Few items move, though not always the fewest possible. test/reruns.stet draws 10
 
 | The change | Tests moved | Gap | Tests moved, with equal counts | Gap |
 |-|-:|-:|-:|-:|
-| One test is added | 30 | 0.0003% | 30 | 0.0003% |
-| One test is removed | 31 | 0.0003% | 30 | 0.0003% |
-| Every time changes by up to 2% | 37 | 0.0003% | 38 | 0.0003% |
-| The last of 50 such changes, each starting from the run before | 38 | 0.0003% | 39 | 0.0003% |
-| A machine is added | 75 | 0.0029% | 95 | 0.0004% |
-| A machine is taken away | 73 | 0.0002% | 90 | 0.0002% |
+| One test is added | 28 | 0.0003% | 29 | 0.0003% |
+| One test is removed | 29 | 0.0003% | 29 | 0.0003% |
+| Every time changes by up to 2% | 36 | 0.0003% | 37 | 0.0003% |
+| The last of 50 such changes, each starting from the run before | 36 | 0.0003% | 37 | 0.0003% |
+| A machine is added | 64 | 0.0025% | 94 | 0.0004% |
+| A machine is taken away | 73 | 0.0002% | 88 | 0.0002% |
 
-With only a few items to a group, even a small change can move most of them, since every pair of groups still has to be evened out.
+**Suites with a few long tests among many short ones move more, and so do those on more machines,** since every pair of groups still has to be evened out. These are medians too, without equal counts unless they say so. In each, the heaviest load's median is no more than 0.01% over a fresh start's.
+
+| The suite | The change | Tests moved |
+|-|-|-:|
+| 399 like the demo's and one of 45 minutes | A ninth machine is added | 58 |
+| The same, at the worst length from 5 minutes to a day | A ninth machine is added | 82 |
+| 380 of 10 to 500 ms and 20 of 1 to 5 minutes | A test of 2 minutes is added | 85 |
+| The same, with equal counts | A test of 2 minutes is added | 219 |
+| The same, without equal counts | A ninth machine is added | 112 |
+| 400 like the demo's, on 32 machines | One test is added | 108 |
+
+With only a few items to a group, even a small change can move most of them. So can a large request whose swaps are slow to settle, as with the pins under Speed, since its items may then be dealt afresh.
 
 ## Sticky items
 If an item is costly to move, but you don't care which group it gets, mark it as `sticky`. It's placed like any other the first time, and then stays in the last group that you give it.
@@ -100,7 +111,7 @@ By either method, with or without equal counts:
 - The mark changes nothing on an item that has no last group, or whose last group is gone. Those are placed, moved and swapped like any new item.
 - A pin wins over a last group, sticky or not.
 
-**Equal counts come before the mark,** since last groups never prevent them. A group that's too full gives up its other unpinned items first. If there's still no room for all of the sticky ones, as few leave as the counts need, and they're listed as moved. The weights decide which, so that the loads come out even, though **it isn't always the best choice.** Among equal weights in one group, the last in your list go. With all 400 tests sticky, a ninth machine takes 44 of them, and leaves a median gap of 0.1% of an even share.
+**Equal counts come before the mark,** since last groups never prevent them. A group that's too full gives up its other unpinned items first. If there's still no room for all of the sticky ones, as few leave as the counts need, and they're listed as moved. The weights decide which, so that the loads come out even, though **it isn't always the best choice.** Among equal weights in one group, the last in your list go. With all 400 tests sticky, a ninth machine takes 44 of them, and leaves a median gap of 0.2% of an even share.
 
 **The mark can leave a larger gap.** Sticky weights of 8 and 7 in one group, with 2 and 1 in the other, keep their gap of 12, though without the marks it would be 0. A few marks among many items cost little. With 20 of the 400 tests marked, the median gaps in the table above stay under 0.004%.
 
@@ -118,9 +129,13 @@ A sticky weightless item counts as pinned in all of this, if it has a last group
 With equal counts this rule doesn't apply, and weightless items are divided along with the others.
 
 ## Speed
-Hundreds of items take under a millisecond. A million take up to about a second in 8 groups, and up to about 10 seconds in 300,000, on the inputs in test/large.stet.
+Hundreds of items take about a millisecond at most. A million take up to about a second in 8 groups, and up to about half a minute in 300,000, on the inputs in test/large.stet.
 
-With last groups, a million items in 8 groups take up to about 3 seconds, even if all were last in one. With many more groups, last groups that are far from even can be much slower than none. A million items that were all in one group took up to 23 seconds to spread over 1,000 groups, and up to 4 minutes over 300,000.
+With last groups, a million items in 8 groups take up to about 3 seconds, even if all were last in one, or all are sticky and equal counts make some leave.
+
+These inputs are known to be slower:
+- **Pins or sticky marks that follow the order of the weights,** so that each group holds a narrow band of them. In test/spaced_pins.stet, with evenly spaced weights in 200 groups, 400,000 items take under 2 seconds and a million take about 4. With drawn weights, a million in 10,000 groups took 14.
+- **Last groups that are far from even, in hundreds of groups or more.** A million items that were all in one group took up to 26 seconds to spread over 1,000 groups, and a minute and a half over 300,000. The first million squares took half a minute in 727 groups, when their last groups followed their order.
 
 **With thousands of groups and only a few items in each, the time can grow with the square of the items.** Evenly spaced weights are among the slow inputs. In slow/many_rounds.stet, with two items to a group, 12,500 items take under a second and 100,000 take over a minute. The number of rounds of swaps has no useful proved limit, so limit the size of a request that comes from outside.
 
@@ -139,6 +154,7 @@ An item is *held* if it's pinned, or if it's sticky and in its last group. Any o
 - There are as many groups as you asked for, and each item is in exactly one. Each group lists its items in rising order.
 - Every pinned item is in its group.
 - Every unpinned sticky item is in its last group, unless that group is gone, or the counts couldn't be equal with it there and the held items where they are.
+- With equal counts, no other division that has them and keeps the pins would leave more of those sticky items in their last groups.
 - With equal counts, the groups' sizes differ by at most one.
 - Without equal counts, a group with a free weightless item never has two more weightless items than another group.
 - No two groups, including the heaviest and the lightest, could be brought closer together by moving one free item between them or swapping two. With equal counts, only moves to a group with fewer items are permitted.
@@ -164,8 +180,9 @@ An item is *held* if it's pinned, or if it's sticky and in its last group. Any o
 - That `divide` hands the method its items heaviest first and starts from its answer, and that the defaults are differencing and any counts. evenload.tests has worked examples that tell these apart.
 - How few items move when some have to, and how small the gap is then. The proofs would allow nearly all of them to move.
 - That new items are placed around those that stay, and that an item whose group is gone is placed as a new one.
-- Which sticky items leave when equal counts have no room for all, and that the weights have no say in it.
+- Which sticky items leave when equal counts have no room for all: that the loads come out nearly even, and that the last of equal ones go.
 - Which weightless items stay when not all can, that the rest are shared out in the order of your list, and how their ties are broken.
+- That pins with evenly spaced weights take seconds.
 - The sentence that a `Problem` prints as.
 
-Beside the proofs, tests/rules.tests checks whole divisions by trying every move and swap, and test/large.stet checks the rules on 100,000 items. With last groups and sticky items, it checks them on 20,000 and on a million.
+Beside the proofs, tests/rules.tests checks whole divisions by trying every move and swap, and test/large.stet checks the rules on 100,000 items. With last groups and sticky items, it checks them on 20,000 and on a million. tests/few_moves.tests compares the number of moves with a model that always makes the exchange that helps most.

@@ -26,6 +26,7 @@ data Options {
   equal_counts: Bool = false,
   has_sticky: Bool = false,
   suite: Suite = :like_the_demo,
+  machines: Int = machine_count,
 }
 
 fn run(items: [Item], machines: Int, options: Options) -> Division {
@@ -74,7 +75,7 @@ fn change_times(edit items: List<Item>, edit rng: random.Rng) {
 
 // Divides a drawn suite and makes the change. Returns the items and machines for the next run.
 fn changed_suite(seed: Int, change: Change, options: Options) -> (List<Item>, Int) {
-  var rng = random.new(seed), machines = machine_count
+  var rng = random.new(seed), machines = options.machines
   var items = draw_suite(options.suite, edit rng)
   for edit item in items[..sticky_count] { item.sticky = options.has_sticky }
   remember(edit items, run(items, machines, options))
@@ -132,15 +133,15 @@ fn percent_over_fresh_start(seed: Int, change: Change, options: Options) -> F64 
   100.0 * F64(again - afresh) / F64(afresh)
 }
 
-// Long tests can leave a large gap however they're divided, so it's held to a fresh start's.
+// These suites can leave a large gap however they're divided, so they're held to a fresh start.
 fn measure_uneven(change: Change, options: Options, most_moved: Int, suite_count: Int) {
   reruns = List.filled_by(suite_count, seed => rerun(seed, change, options))
   moved = reruns.map(division => division.moved.size).sorted()[suite_count / 2]
   percents = List.filled_by(suite_count, seed => percent_over_fresh_start(seed, change, options))
   over = percents.sorted_by(percent => percent)[suite_count / 2]
   counts = if options.equal_counts { "equal" } else { "any" }
-  label = "{options.suite}, {change}, {options.method}, {counts} counts:"
-  Console.print("{label.pad_end(68)}{moved} moved, {over.to_fixed(2)}% over a fresh start")
+  label = "{options.suite} on {options.machines}, {change}, {options.method}, {counts} counts:"
+  Console.print("{label.pad_end(74)}{moved} moved, {over.to_fixed(2)}% over a fresh start")
   if moved > most_moved { panic("too many tests moved") }
   if over > 2.0 { panic("the heaviest load is too far over a fresh start's") }
 }
@@ -186,6 +187,7 @@ fn main() {
     measure_uneven(:test_added, few_long, 130, suite_count)
     measure_uneven(:test_added, Options { ..few_long, equal_counts: true }, 250, suite_count)
     measure_uneven(:machine_added, few_long, 170, suite_count)
+    measure_uneven(:test_added, Options { method, machines: 32 }, 130, suite_count)
     measure_crowded(method, suite_count)
   }
 }
