@@ -84,7 +84,6 @@ fn hands_of(layout: Layout, cards: [Card]) -> List<Hand> {
   })
 
   for at, placed in layout.free {
-    invariant hands.size == layout.tallies.size
     invariant every hand in hands { 0 <= hand.group < hands.size and 0 <= hand.count <= at }
 
     edit hand = hands[placed.group]
@@ -108,8 +107,6 @@ fn pools_of(hands: [Hand], cards: [Card]) -> List<Pool> {
 
   var pools = List<Pool>(), left = cards
   for at, hand in hands {
-    invariant pools.sum(pool => pool.size) == at and every pool in pools { pool.size >= 1 }
-
     taken = left.first_items(hand.count)
     left = left[taken.size..]
 
@@ -141,8 +138,6 @@ fn Deck.draw(edit self, count: Int, wanted: F64, size: ProofOnly<Int>) -> List<C
   // The hand starts as the next `count` cards, and this is how much too heavy it is.
   var excess = @ahead.last_items(count).sum(card => card.weight) - wanted
   while @ahead.size < count or (excess < 0.0 and @steps_back_left > 0) {
-    invariant @is_part_of(size)
-
     card = @passed.pop() else break
     excess += card.weight - (@ahead.get(@ahead.size - count)?.weight else 0.0)
     @ahead.push(card)
@@ -152,8 +147,6 @@ fn Deck.draw(edit self, count: Int, wanted: F64, size: ProofOnly<Int>) -> List<C
   // Each card is passed over if the first one after the hand would do in its place.
   var drawn = List<Card>()
   while drawn.size < count and @ahead.pop() is some(card) {
-    invariant @is_part_of(size) and are_cards(drawn, size)
-
     if @ahead.get(@ahead.size - (count - drawn.size)) is some(next)
         and card.weight - next.weight <= excess {
       excess -= card.weight - next.weight

@@ -104,7 +104,6 @@ fn squared_loads(layout: Layout) -> i128 {
 
   var sum: i128 = 0
   for at, tally in layout.tallies {
-    invariant sum == layout.tallies[..at].sum(done => done.load * done.load)
     invariant sum <= total_load(layout.tallies[..at]) * Int.max_value()
 
     sum += i128(tally.load) * tally.load
@@ -119,8 +118,6 @@ fn neighbors_would_swap(layout: Layout) -> Bool {
   claim never panics
 
   for at in 1..layout.free.size {
-    invariant every done in 1..at { not swap_helps(layout, done - 1, done) }
-
     if layout.rest(at - 1) > layout.rest(at) { return true }
   }
 

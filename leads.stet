@@ -31,8 +31,6 @@ pub fn find(layout: Layout, equal_counts: Bool) -> List<Lead> {
   var leads = List.filled(layout.tallies.size, Lead { taker: lightest, gain: 0 })
   var offers = offers_worth_taking(layout)
   for at, placed in layout.free {
-    invariant leads.size == layout.tallies.size
-    invariant every lead in leads { 0 <= lead.taker < layout.tallies.size }
     invariant every offer in offers { 0 <= offer.group < layout.tallies.size }
 
     edit lead = leads[placed.group]

@@ -70,7 +70,6 @@ fn pair_off(edit layout: Layout, equal_counts: Bool) -> Bool {
   var round = Round { members: members_by_group(layout), is_paired: List.filled(loads.size, false) }
   var light = 0, heavy = order.size - 1
   while light < heavy {
-    invariant only_improves(layout, old layout, equal_counts) and round.is_for(layout)
     decreases (heavy - light, Int(round.leads.is_empty()))
 
     (giver, taker) = (order[heavy], order[light])

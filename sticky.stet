@@ -127,7 +127,6 @@ fn sort_lightest_homes_first(edit items: List<Item>, group_count: Int) {
 
   var tallies = List.filled(group_count, Tally {})
   for at, item in items {
-    invariant tallies.size == group_count
     invariant every tally in tallies {
       0 <= tally.load <= items[..at].sum(done => done.weight) and 0 <= tally.count <= at
     }

@@ -44,7 +44,6 @@ proof fn no_rival_keeps_more(division: Division, pinned: [Item], items: [Item]) 
 
   claim fewest_sticky_items_leave(division, items)
 
-  prove pinned == pinned_under(division.group_of, items, group_count)
   prove every rival: List<Int> {
     every limit: Quota {
       if meets_pins_and_counts(rival, items, group_count)

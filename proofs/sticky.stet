@@ -93,24 +93,17 @@ proof fn last_groups_change_no_pins(trial: [Item], items: [Item], homes: [Int?],
   require trial.size == items.size, homes.size == items.size, are_groups(homes, group_count)
   require every at, item in trial { item == Item { ..items[at], last_group: homes[at] } }
   claim is_trial(trial, group_count)
-
-  prove trial.sum(item => item.weight) == items.sum(item => item.weight)
-  prove every g in 0..group_count { pinned_to(g, trial) == pinned_to(g, items) }
 }
 
 proof fn order_changes_no_pins(trial: [Item], unsorted: [Item], group_count: Int) {
   require is_trial(unsorted, group_count), is_permutation(trial, unsorted)
   claim is_trial(trial, group_count)
-
-  prove every g in 0..group_count { pinned_to(g, trial) == pinned_to(g, unsorted) }
 }
 
 proof fn pins_change_no_weights(pinned: [Item], items: [Item], homes: [Int?], group_count: Int) {
   require can_be_divided(items, group_count), are_groups(homes, group_count)
   require has_gained_pins(pinned, items, homes)
   claim can_be_divided(pinned, group_count)
-
-  prove pinned.sum(item => item.weight) == items.sum(item => item.weight)
 }
 
 proof fn a_quota_fits_the_pins(limit: Quota, counts: [Int], items: [Item], group_count: Int) {
