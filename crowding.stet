@@ -14,14 +14,37 @@ pub type Place = (Int, Int)
 // if it's sticky. Evens out the loads without changing how many stay in each home, and returns how
 // many of each weight then do.
 pub fn count_stayers(take layout: Layout, homes: [Int?]) -> Map<Place, Int> {
-  proved require every placed in layout.free { 0 <= placed.item < homes.size }
-  proved require are_groups(homes, layout.tallies.size)
+  proved require has_homes_for(layout, homes)
   claim never panics
   claim terminates
 
+  for _ in 0..round_limit {
+    invariant has_homes_for(layout, homes)
+
+    if not trade(edit layout, homes) { break }
+  }
+
+  var stayers = Map<Place, Int>()
+  for at, placed in layout.free {
+    invariant stayers.size <= at and every _, count in stayers { 0 <= count <= at }
+
+    if homes[placed.item] == placed.group { stayers.increment((placed.weight, placed.group)) }
+  }
+
+  stayers
+}
+
+// Swaps items that have the same home, and then any two that aren't staying. Returns whether any
+// were swapped.
+fn trade(edit layout: Layout, homes: [Int?]) -> Bool {
+  proved require has_homes_for(layout, homes)
+  claim have_same_items(layout, old layout)
+  claim never panics
+  claim terminates
+
+  // Unless items of the same weight are in order too, they can hide a swap from the comb.
   layout.sort_free()
   home_at = layout.free.map(placed => homes[placed.item])
-  positions = List.filled_by(home_at.size, at => at)
   var housemates = List.filled(layout.tallies.size, List<Int>())
   for at, home in home_at {
     invariant housemates.size == layout.tallies.size and are_positions(housemates, at)
@@ -30,21 +53,9 @@ pub fn count_stayers(take layout: Layout, homes: [Int?]) -> Map<Place, Int> {
     if home is some(group) { housemates[group].push(at) }
   }
 
-  for _ in 0..round_limit {
-    // Items with the same home can trade places, and so can any two that aren't staying.
-    traded = comb_each(edit layout, housemates)
-    loose = positions.filter(at => home_at[at] != layout.free[at].group)
-    if not comb_each(edit layout, [loose]) and not traded { break }
-  }
-
-  var stayers = Map<Place, Int>()
-  for at, placed in layout.free {
-    invariant stayers.size <= at and every _, count in stayers { 0 <= count <= at }
-
-    if home_at[at] == placed.group { stayers.increment((placed.weight, placed.group)) }
-  }
-
-  stayers
+  traded = comb_each(edit layout, housemates)
+  loose = List.filled_by(home_at.size, at => at).filter(at => home_at[at] != layout.free[at].group)
+  comb_each(edit layout, [loose]) or traded
 }
 
 // Tries swaps within each list of positions, far apart at first and then ever closer, and returns
@@ -72,4 +83,9 @@ spec fn are_positions(lists: [List<Int>], size: Int) -> Bool {
   every list in lists {
     every at in list { 0 <= at < size }
   }
+}
+
+spec fn has_homes_for(layout: Layout, homes: [Int?]) -> Bool {
+  are_groups(homes, layout.tallies.size)
+    and every placed in layout.free { 0 <= placed.item < homes.size }
 }

@@ -85,6 +85,12 @@ test "a heavy sticky item leaves if that evens out the loads" {
   expect division.moved is [0] | [1] and division.gap == 1
 }
 
+test "sticky items of the same weight don't hide a better choice" {
+  first = [0, 0, 0, 1, 0, 4, 0, 0, 1, 0].map(weight => stuck_in(0, weight))
+  second = [0, 0, 0, 0, 1].map(weight => stuck_in(1, weight)) + [Item { weight: 1, pin: 1 }]
+  expect divide(first + second, 2, each(Method.all), equal_counts: true).gap == 0
+}
+
 test "a spare place goes to the crowded group whose items are lighter" {
   (light, heavy) = (List.filled(3, stuck_in(0, 1)), List.filled(3, stuck_in(1, 100)))
   items = each(light + heavy, heavy + light) + [stuck_in(2, 100)]
