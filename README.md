@@ -142,7 +142,7 @@ These inputs are known to be slower:
 Memory grows with the items plus the groups, empty ones included.
 
 ## What's proved
-The exact words are the claims on `divide`, the four public lemmas that follow it in evenload.stet, and promises.stet. They cover both methods, and any last groups and sticky marks, and none rests on a check at run time.
+The exact words are the claims on `divide`, the four public lemmas that follow it in evenload.stet, and promises.stet. They cover both methods, and any last groups and sticky marks, and none rests on a last check of the answer.
 
 An item is *held* if it's pinned, or if it's sticky and in its last group. Any other item is *free*.
 
