@@ -85,6 +85,13 @@ test "a weightless item goes by the loads as they are after the moves and swaps"
     == [Group { items: [0, 3, 4, 5], load: 9 }, Group { items: [1, 2], load: 10 }]
 }
 
+test "with equal counts, the weightless items can all end up in the heaviest group" {
+  items = weighing([90, 10, 10, 10, 10, 0, 0, 0])
+  division = divide(items, 2, each(Method.all), equal_counts: true)
+  expect division.groups[division.group_of[0]].items == [0, 5, 6, 7]
+  expect division.gap == 50 and division.excess == 25
+}
+
 test "pinned items stay put, and the others make up for them" {
   items = [Item { weight: 5, pin: 1 }, Item { weight: 4, pin: 1 }] + weighing([6, 3])
   expect divide(items, 2, each(Method.all)).group_of == [1, 1, 0, 0]

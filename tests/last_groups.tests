@@ -7,6 +7,17 @@ fn was_in(last_group: Int, weight: Int) -> Item { Item { weight, last_group } }
 
 fn loads(division: Division) -> List<Int> { division.groups.map(group => group.load) }
 
+test "README.md's suite is divided evenly, and one more test moves two" {
+  method = each(Method.all)
+  items = [80, 70, 60, 50].map(weight => Item { weight }) + [Item { weight: 40, pin: 0 }]
+  first = divide(items, 2, method)
+  expect first.group_of == [1, 1, 0, 0, 0] and first.gap == 0
+
+  next = List.filled_by(items.size, at => Item { ..items[at], last_group: first.group_of[at] })
+  second = divide(next + [Item { weight: 30 }], 2, method)
+  expect second.moved.size == 2 and second.gap == 10
+}
+
 test "nothing moves if the promises hold, even if starting afresh would give a smaller gap" {
   method = each(Method.all)
   items = [was_in(1, 9), was_in(1, 9), was_in(0, 7), was_in(0, 7), was_in(0, 4), was_in(0, 4)]

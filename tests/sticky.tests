@@ -40,6 +40,13 @@ test "a sticky item that's new, or whose group is gone, is placed like any new o
   expect division.group_of == [0, 1, 1, 0] and division.moved == [2]
 }
 
+test "a single group takes every item, and those from the other groups are listed as moved" {
+  items = [was_in(0, 5), was_in(1, 3), stuck_in(2, 0), Item { weight: 2 }]
+  division = divide(items, 1, each(Method.all), each(false, true))
+  expect loads(division) == [10] and division.moved == [1, 2]
+  expect division.gap == 0 and division.excess == 0
+}
+
 test "a pin wins over a sticky item's last group" {
   items = [Item { ..stuck_in(0, 5), pin: 1 }, was_in(1, 5)]
   division = divide(items, 2, each(Method.all), each(false, true))
@@ -64,6 +71,15 @@ test "sticky items only leave a crowded group for equal counts, and the last in 
   expect divide(items, 2, method, equal_counts: true).group_of == [0, 0, 1, 1]
 }
 
+test "with fewer items than groups, equal counts part two sticky items" {
+  (items, method) = (List.filled(2, stuck_in(0, 5)), each(Method.all))
+  together = divide(items, 3, method)
+  expect together.moved == [] and together.gap == 10
+
+  apart = divide(items, 3, method, equal_counts: true)
+  expect apart.moved == [1] and apart.gap == 5
+}
+
 test "a light sticky item leaves if that evens out the loads, in whatever order they're listed" {
   var items = List.filled(2, stuck_in(0, 1))
   items.insert(each(0..=2), stuck_in(0, 600))
@@ -85,6 +101,20 @@ test "a heavy sticky item leaves if that evens out the loads" {
   expect division.moved is [0] | [1] and division.gap == 1
 }
 
+test "a pinned item's weight counts in the choice of which sticky item leaves" {
+  (pinned_weight, leaver, expected) = each((8, 1, [9, 13]), (1, 2, [8, 7]))
+  items = [Item { weight: pinned_weight, pin: 0 }, stuck_in(0, 7), stuck_in(0, 1), stuck_in(1, 6)]
+  division = divide(items, 2, each(Method.all), equal_counts: true)
+  expect division.moved == [leaver] and loads(division) == expected
+}
+
+test "the weights choose which sticky item leaves, though they add up to the largest Int" {
+  most = Int.max_value()
+  items = [stuck_in(0, most - 3), stuck_in(0, 2), stuck_in(0, 1), stuck_in(1, 0)]
+  division = divide(items, 2, each(Method.all), equal_counts: true)
+  expect division.moved == [0] and loads(division) == [3, most - 3]
+}
+
 test "sticky items of the same weight don't hide a better choice" {
   first = [0, 0, 0, 1, 0, 4, 0, 0, 1, 0].map(weight => stuck_in(0, weight))
   second = [0, 0, 0, 0, 1].map(weight => stuck_in(1, weight)) + [Item { weight: 1, pin: 1 }]
@@ -95,6 +125,14 @@ test "a spare place goes to the crowded group whose items are lighter" {
   (light, heavy) = (List.filled(3, stuck_in(0, 1)), List.filled(3, stuck_in(1, 100)))
   items = each(light + heavy, heavy + light) + [stuck_in(2, 100)]
   expect loads(divide(items, 3, each(Method.all), equal_counts: true)) == [3, 200, 200]
+}
+
+test "a pinned item counts toward the average that decides who gets a spare place" {
+  (pinned_weight, leaver, expected) = each((100, 2, [101, 27, 6]), (1, 5, [3, 18, 14]))
+  sticky = List.filled(2, stuck_in(0, 1)) + List.filled(3, stuck_in(1, 9)) + [stuck_in(2, 5)]
+  items = [Item { weight: pinned_weight, pin: 0 }] + sticky
+  division = divide(items, 3, each(Method.all), equal_counts: true)
+  expect division.moved == [leaver] and loads(division) == expected
 }
 
 test "an item without the mark leaves a crowded group first, whatever that does to the loads" {
