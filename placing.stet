@@ -8,14 +8,13 @@ fn home_of(item: Item, group_count: Int) -> Int? {
   if item.pin is none and group < group_count { group } else { none }
 }
 
+fn any_has_a_home(items: [Item], group_count: Int) -> Bool {
+  items.any(item => home_of(item, group_count) is not none)
+}
+
 // Places the pinned items, then those that can stay, and then the others where the method chooses.
-fn first_layout(
-  items: [Item],
-  group_count: Int,
-  method: Method,
-  equal_counts: Bool,
-  has_homes: Bool,
-) -> Layout fails Problem {
+fn first_layout(items: [Item], group_count: Int, method: Method, equal_counts: Bool) -> Layout
+    fails Problem {
   proved require can_be_divided(items, group_count)
   claim if not equal_counts or pins_fit(items, group_count) { succeeds }
   claim if fails problem {
@@ -24,7 +23,7 @@ fn first_layout(
 
   claim if succeeds { result.tallies.size == group_count and holds(result, items) }
   claim if succeeds and equal_counts { counts_are_within_one(result.tallies) }
-  claim if succeeds and has_homes and were_settled(items, group_count, equal_counts) {
+  claim if succeeds and were_settled(items, group_count, equal_counts) {
     have_stayed(result.free, items)
   }
 
@@ -40,7 +39,9 @@ fn first_layout(
     fail :pins_prevent_equal_counts
   }
 
-  if has_homes { free = place_staying(edit layout, free, items, equal_counts) }
+  if any_has_a_home(items, group_count) {
+    free = place_staying(edit layout, free, items, equal_counts)
+  }
 
   spec unsorted = free
   prove holds_all_but(layout, free, items)
@@ -125,8 +126,8 @@ fn place_staying(edit layout: Layout, free: [Int], items: [Item], equal_counts: 
 fn place_in_homes(edit layout: Layout, free: [Int], homes: [Int?], items: [Item]) -> List<Int> {
   proved require holds_all_but(layout, free, items) and can_be_divided(items, layout.tallies.size)
   proved require homes.size == free.size and are_groups(homes, layout.tallies.size)
-  claim holds_all_but(layout, result, items) and result.size == refusals(homes)
   proved require layout.free.is_empty()
+  claim holds_all_but(layout, result, items) and result.size == refusals(homes)
   claim has_counted(layout.tallies, homes, old layout.tallies)
   claim if every at, item in free { homes[at] == last_of(items[item]) } {
     have_stayed(layout.free, items)

@@ -129,8 +129,8 @@ fn settled_layout(items: [Item], group_count: Int, method: Method, equal_counts:
   claim never panics
   claim terminates
 
-  has_homes = items.any(item => home_of(item, group_count) is not none)
-  var layout = first_layout(items, group_count, method, equal_counts, has_homes)
+  has_homes = any_has_a_home(items, group_count)
+  var layout = first_layout(items, group_count, method, equal_counts)
   spec first = layout
   spec could_stay = were_settled(items, group_count, equal_counts)
   proof if could_stay { starts_settled(first, items, equal_counts) }

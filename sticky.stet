@@ -100,7 +100,7 @@ fn homes_for_even_loads(items: [Item], homes: [Int?], group_count: Int) -> List<
   spec unsorted = trial
   sort_lightest_homes_first(edit trial, group_count)
   proof order_changes_no_pins(trial, unsorted, group_count)
-  layout = first_layout(trial, group_count, :greedy, equal_counts: true, has_homes: true)
+  layout = first_layout(trial, group_count, :greedy, equal_counts: true)
   var stayers = crowding.count_stayers(layout, trial.map(item => item.last_group))
 
   var chosen = List<Int?>.filled(items.size, none)
