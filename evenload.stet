@@ -5,7 +5,8 @@ pub module
 // What's promised, and then the work in the order that it's done.
 part promises, lemmas
 part request, sticky, steps, placing
-part proofs/evenload, proofs/fewest, proofs/homes, proofs/others, proofs/staying, proofs/sticky
+part proofs/evenload, proofs/fewest, proofs/homes, proofs/lemmas, proofs/others, proofs/staying
+part proofs/sticky
 
 import ./choice { counts_after, is_placeable, places_each }
 import ./crowding
@@ -87,6 +88,8 @@ Problem is Shown {
 // Divides the items among `group_count` groups. The same request always gives the same division.
 // With `equal_counts`, the groups' sizes differ by at most one, counting their pinned items.
 // Items that have a last group start there, and few are moved.
+//
+// promises.stet defines the terms in these claims, and lemmas.stet has more that compare two calls.
 pub fn divide(
   items: [Item],
   group_count: Int,
@@ -96,10 +99,12 @@ pub fn divide(
   claim never panics
   claim terminates
 
+  // When it's refused, and why.
   claim if not is_well_formed(items, group_count) { fails }
   claim if is_well_formed(items, group_count) and not equal_counts { succeeds }
   claim if fails problem { is_first_problem(problem, items, group_count) }
 
+  // Where the items are.
   claim if succeeds {
     result.groups.size == group_count and has_each_item_once(result, items)
   }
@@ -107,13 +112,16 @@ pub fn divide(
   claim if succeeds { lists_items_in_rising_order(result) }
   claim if succeeds { keeps_pins(result, items) }
   claim if succeeds and equal_counts { has_sizes_within_one(result) }
-  claim if succeeds and not equal_counts { keeps_pins(result, as_pinned(items, group_count)) }
-  claim if succeeds { sticky_items_only_leave_for_counts(result, items) }
-  claim if succeeds and equal_counts { fewest_sticky_items_leave(result, items) }
   claim if succeeds and not equal_counts {
     shares_out_weightless(result, as_pinned(items, group_count))
   }
 
+  // Sticky items stay, unless equal counts have no room for them.
+  claim if succeeds and not equal_counts { keeps_pins(result, as_pinned(items, group_count)) }
+  claim if succeeds { sticky_items_only_leave_for_counts(result, items) }
+  claim if succeeds and equal_counts { fewest_sticky_items_leave(result, items) }
+
+  // How even the loads are.
   claim if succeeds {
     no_move_narrows(result, pinned_where_stuck(items, result), equal_counts)
   }
@@ -129,64 +137,29 @@ pub fn divide(
     }
   }
 
+  // Which items leave their last groups.
   claim if succeeds { lists_what_moved(result, items) }
   claim if succeeds { none_makes_way_for_its_equal(result, items) }
   claim if succeeds and could_all_stay(as_pinned(items, group_count), group_count, equal_counts) {
     result.moved.is_empty()
   }
 
-  // This is why `weightless_items_move_no_others` holds: their groups depend on them alone.
-  claim if succeeds and not equal_counts {
-    settled_layout(
-      other_items(as_pinned(items, group_count)),
-      group_count,
-      method,
-      false,
-    ) returns alone and groups_of_others(result, as_pinned(items, group_count)) == groups_in(alone)
-  }
-
-  // These are why the mark does no more than a pin would, and nothing where it doesn't apply.
-  claim if succeeds {
-    checked_total(items, group_count) returns total
-      and divide_unmarked(
-        pinned_where_stuck(items, result),
-        total,
-        group_count,
-        method,
-        equal_counts,
-      ) returns same
-      and same == result
-  }
-
-  claim if succeeds and equal_counts and items.any(item => item.sticky) {
-    pinned_for_equal_counts(
-      without_marks(items),
-      sticky_homes(items, group_count),
-      group_count,
-    ) returns pinned and pinned == pinned_where_stuck(items, result)
-  }
-
-  // Differencing may use the greedy method too, to fill the places beside the pinned items.
+  // Which method runs. Differencing may use the greedy one too, to fill the places beside pins.
   claim if succeeds and method == :differencing { differencing.choose_groups called }
   claim if succeeds and method == :greedy { greedy.choose_groups called }
   claim if method == :greedy { differencing.choose_groups never called }
 
-  if group_count < 1 { fail :no_groups }
-  if group_count > max(group_limit, items.size) { fail :too_many_groups }
   total = checked_total(items, group_count)
-  proof others_can_be_divided_as_pinned(items, group_count)
-  if not items.any(item => item.sticky) {
-    division = divide_unmarked(items, total, group_count, method, equal_counts)
-    proof nothing_to_pin(items, group_count, equal_counts)
-    proof none_can_leave(division, items)
-    proof holds_with_the_marks(division, items, items, group_count, equal_counts)
-    return division
-  }
 
-  pinned = with_sticky_pinned(items, group_count, equal_counts)
+  // Putting pins in place of the marks copies the list, which a request without marks is spared.
+  has_marks = items.any(item => item.sticky)
+  pinned = if has_marks { with_sticky_pinned(items, group_count, equal_counts)[..] } else { items }
+  proof if not has_marks { nothing_to_pin(items, group_count, equal_counts) }
   proof can_still_be_divided(pinned, items, group_count)
+
   division = divide_unmarked(pinned, total, group_count, method, equal_counts)
   proof holds_with_the_marks(division, pinned, items, group_count, equal_counts)
-  proof if equal_counts { no_rival_keeps_more(division, pinned, items) }
+  proof if not has_marks { none_can_leave(division, items) }
+  proof if has_marks and equal_counts { no_rival_keeps_more(division, pinned, items) }
   division
 }

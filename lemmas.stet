@@ -18,6 +18,14 @@ pub proof fn weightless_items_move_no_others(
       and divide(b, group_count, method) returns of_b {
     groups_of_others(of_a, held_a) == groups_of_others(of_b, held_b)
   }
+
+  if divide(a, group_count, method) returns _ and divide(b, group_count, method) returns _ {
+    hands_on_as_pinned(a, group_count)
+    hands_on_as_pinned(b, group_count)
+    can_still_be_divided(held_a, a, group_count)
+    can_still_be_divided(held_b, b, group_count)
+    unmarked_weightless_move_none(held_a, held_b, group_count, method)
+  }
 }
 
 // A division that's handed back as the last groups is returned again, by either method.
@@ -64,6 +72,8 @@ pub proof fn sticky_items_act_as_pinned_ones(
     divide(items, group_count, method, equal_counts) returns same and same == division
   }
 
+  hands_on_the_held_items(items, group_count, method, equal_counts)
+  hands_on_the_held_items(pinned, group_count, method, equal_counts)
   if divide(pinned, group_count, method, equal_counts) returns division {
     is_accepted_with_marks(division, pinned, items, group_count, equal_counts)
     if divide(items, group_count, method, equal_counts) returns same {
@@ -86,6 +96,8 @@ pub proof fn idle_marks_change_nothing(
   }
 
   idle_marks_are_dropped(a, b, group_count)
+  hands_on_the_held_items(a, group_count, method, equal_counts)
+  hands_on_the_held_items(b, group_count, method, equal_counts)
   if divide(a, group_count, method, equal_counts) returns division {
     is_accepted_with_marks(division, a, b, group_count, equal_counts)
     if divide(b, group_count, method, equal_counts) returns same {

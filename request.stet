@@ -6,12 +6,15 @@ part of evenload
 // than this are only allowed if there's an item for each.
 const group_limit = 1_000_000
 
-// Checks each item, and returns the total weight. Since that fits in an Int, so does every load.
+// Checks the group count and then each item, and returns the total weight. Since that fits in an
+// Int, so does every load.
 fn checked_total(items: [Item], group_count: Int) -> Int fails Problem {
-  proved require group_count >= 1 and not has_too_many_groups(items, group_count)
   claim succeeds == is_well_formed(items, group_count)
   claim if succeeds { result == items.sum(item => item.weight) }
   claim if fails problem { is_first_problem(problem, items, group_count) }
+
+  if group_count < 1 { fail :no_groups }
+  if group_count > max(group_limit, items.size) { fail :too_many_groups }
 
   var total = 0
   for at, item in items {

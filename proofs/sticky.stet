@@ -174,13 +174,6 @@ proof fn can_still_be_divided(pinned: [Item], items: [Item], group_count: Int) {
   claim pinned.sum(item => item.weight) == items.sum(item => item.weight)
 }
 
-proof fn others_can_be_divided_as_pinned(items: [Item], group_count: Int) {
-  require can_be_divided(items, group_count)
-  claim can_be_divided(other_items(as_pinned(items, group_count)), group_count)
-
-  can_still_be_divided(as_pinned(items, group_count), items, group_count)
-}
-
 proof fn same_last_groups_same_moves(group_of: [Int], a: [Item], b: [Item]) {
   require a.size == b.size, every at, item in a { item.last_group == b[at].last_group }
   claim moved_among(group_of, a, a.size) == moved_among(group_of, b, b.size)
