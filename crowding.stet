@@ -1,24 +1,78 @@
-// Chooses which sticky items stay in a home that has no room for all of them, by trying them out.
+// Chooses which sticky items stay in a home that has no room for all of them. It makes a trial
+// division in which they're free, evens out its loads, and then sees which have stayed.
 
-import ./improve { try_swap }
-import ./layout { Layout, have_same_items }
-import ./quota { are_groups }
+part of evenload
 
 // The loads come out close after a few rounds, and the best choice isn't promised.
-const round_limit = 8
+const trial_round_limit = 8
 
-// A weight and a home.
-pub type Place = (Int, Int)
+// Returns `homes` without the entries of the items that had better leave. Of those that have the
+// same weight and home, they're the last in the list.
+fn homes_for_even_loads(items: [Item], homes: [Int?], group_count: Int) -> List<Int?>
+    fails Problem {
+  proved require can_be_divided(items, group_count) and pins_fit(items, group_count)
+  proved require homes.size == items.size and are_groups(homes, group_count)
+  claim succeeds
+  claim if succeeds { is_choice_of(result, homes) }
+  claim differencing.choose_groups never called
+  claim never panics
+
+  var trial = List.filled_by(items.size, at => Item { ..items[at], last_group: homes[at] })
+  proof last_groups_change_no_pins(trial, items, homes, group_count)
+  spec unsorted = trial
+  sort_lightest_homes_first(edit trial, group_count)
+  proof order_changes_no_pins(trial, unsorted, group_count)
+  layout = first_layout(trial, group_count, :greedy, equal_counts: true)
+  var stayers = count_stayers(layout, trial.map(item => item.last_group))
+
+  var chosen = List<Int?>.filled(items.size, none)
+  for at, home in homes {
+    invariant is_choice_of(chosen, homes)
+
+    group = home else continue
+    if edit stayers.get((items[at].weight, group)) is some(left) and left > 0 {
+      left -= 1
+      chosen[at] = group
+    }
+  }
+
+  chosen
+}
+
+// When some groups may have one more item than others, the first to ask get those places. So this
+// starts with the groups whose items are lightest on average. Ties leave nothing to the list's
+// order.
+fn sort_lightest_homes_first(edit items: List<Item>, group_count: Int) {
+  proved require is_trial(items, group_count)
+  claim is_permutation(items, old items)
+  claim never panics
+
+  var tallies = List.filled(group_count, Tally {})
+  for at, item in items {
+    invariant every tally in tallies {
+      0 <= tally.load <= items[..at].sum(done => done.weight) and 0 <= tally.count <= at
+    }
+
+    group = item.pin else item.last_group else continue
+    tallies[group] = tallies[group].with_item(item.weight)
+  }
+
+  means = tallies.map(tally => tally.load / max(tally.count, 1))
+  items.sort_by(item => {
+    home = item.last_group else 0
+    (means[home], home, item.weight)
+  })
+}
 
 // `layout` is a trial division in which the sticky items are free, and `homes` has each item's home
 // if it's sticky. Evens out the loads without changing how many stay in each home, and returns how
 // many of each weight then do.
-pub fn count_stayers(take layout: Layout, homes: [Int?]) -> Map<Place, Int> {
+fn count_stayers(take layout: Layout, homes: [Int?]) -> Map<Place, Int> {
   proved require has_homes_for(layout, homes)
   claim never panics
   claim terminates
 
-  for _ in 0..round_limit {
+  for _ in 0..trial_round_limit {
     invariant has_homes_for(layout, homes)
 
     if not trade(edit layout, homes) { break }
@@ -71,21 +125,10 @@ fn comb_each(edit layout: Layout, lists: [List<Int>]) -> Bool {
     stride = stride * 2 / 3
     for list in lists {
       for at in stride..list.size {
-        if try_swap(edit layout, list[at - stride], list[at]) { swapped = true }
+        if improve.try_swap(edit layout, list[at - stride], list[at]) { swapped = true }
       }
     }
   }
 
   swapped
-}
-
-spec fn are_positions(lists: [List<Int>], size: Int) -> Bool {
-  every list in lists {
-    every at in list { 0 <= at < size }
-  }
-}
-
-spec fn has_homes_for(layout: Layout, homes: [Int?]) -> Bool {
-  are_groups(homes, layout.tallies.size)
-    and every placed in layout.free { 0 <= placed.item < homes.size }
 }

@@ -3,10 +3,7 @@
 
 part proofs/equals
 
-import ./layout { Layout, Placed, have_same_items }
-
-// A weight and a group.
-type Place = (Int, Int)
+import ./layout { Layout, Place, Placed, have_same_items }
 
 pub spec fn are_at_home(free: [Placed], homes: [Int?]) -> Bool {
   every placed in free { homes[placed.item] == placed.group }

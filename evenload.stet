@@ -4,19 +4,18 @@ pub module
 
 // What's promised, and then the work in the order that it's done.
 part promises, lemmas
-part request, sticky, steps, placing
-part proofs/evenload, proofs/fewest, proofs/homes, proofs/lemmas, proofs/others, proofs/staying
-part proofs/sticky
+part request, sticky, crowding, steps, placing
+part proofs/crowding, proofs/evenload, proofs/fewest, proofs/homes, proofs/lemmas, proofs/others
+part proofs/staying, proofs/sticky
 
 import ./choice { counts_after, is_placeable, places_each }
-import ./crowding
 import ./differencing
 import ./equals
 import ./greedy
 import ./improve
 import ./layout {
-  Layout, Placed, Tally, count_in, have_same_items, load_in, starts_with_renumbered, total_count,
-  total_load, without_groups,
+  Layout, Place, Placed, Tally, count_in, have_same_items, load_in, starts_with_renumbered,
+  total_count, total_load, without_groups,
 }
 import ./proofs/sums
 import ./quota { Quota, are_groups, can_even_out, counts_are_within_one, refusals, times_named }

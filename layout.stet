@@ -20,6 +20,9 @@ fn Tally.without_item(self, weight: Int) -> Tally {
 // `item` is a position in the caller's list.
 pub data Placed { item: Int, weight: Int, group: Int }
 
+// A weight and a group. Items of that weight can stand in for each other there.
+pub type Place = (Int, Int)
+
 // Pinned items have a list of their own, in which no method changes an item's group.
 pub type Layout {
   pub readonly pinned: List<Placed>,

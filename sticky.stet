@@ -84,64 +84,6 @@ fn unmet(homes: [Int?], items: [Item]) -> List<Int?> {
   List.filled_by(items.size, at => if items[at].pin is none { homes[at] } else { none })
 }
 
-// Returns `homes` without the entries of the items that had better leave. Of those that have the
-// same weight and home, they're the last in the list.
-fn homes_for_even_loads(items: [Item], homes: [Int?], group_count: Int) -> List<Int?>
-    fails Problem {
-  proved require can_be_divided(items, group_count) and pins_fit(items, group_count)
-  proved require homes.size == items.size and are_groups(homes, group_count)
-  claim succeeds
-  claim if succeeds { is_choice_of(result, homes) }
-  claim differencing.choose_groups never called
-  claim never panics
-
-  var trial = List.filled_by(items.size, at => Item { ..items[at], last_group: homes[at] })
-  proof last_groups_change_no_pins(trial, items, homes, group_count)
-  spec unsorted = trial
-  sort_lightest_homes_first(edit trial, group_count)
-  proof order_changes_no_pins(trial, unsorted, group_count)
-  layout = first_layout(trial, group_count, :greedy, equal_counts: true)
-  var stayers = crowding.count_stayers(layout, trial.map(item => item.last_group))
-
-  var chosen = List<Int?>.filled(items.size, none)
-  for at, home in homes {
-    invariant is_choice_of(chosen, homes)
-
-    group = home else continue
-    if edit stayers.get((items[at].weight, group)) is some(left) and left > 0 {
-      left -= 1
-      chosen[at] = group
-    }
-  }
-
-  chosen
-}
-
-// When some groups may have one more item than others, the first to ask get those places. So this
-// starts with the groups whose items are lightest on average. Ties leave nothing to the list's
-// order.
-fn sort_lightest_homes_first(edit items: List<Item>, group_count: Int) {
-  proved require is_trial(items, group_count)
-  claim is_permutation(items, old items)
-  claim never panics
-
-  var tallies = List.filled(group_count, Tally {})
-  for at, item in items {
-    invariant every tally in tallies {
-      0 <= tally.load <= items[..at].sum(done => done.weight) and 0 <= tally.count <= at
-    }
-
-    group = item.pin else item.last_group else continue
-    tallies[group] = tallies[group].with_item(item.weight)
-  }
-
-  means = tallies.map(tally => tally.load / max(tally.count, 1))
-  items.sort_by(item => {
-    home = item.last_group else 0
-    (means[home], home, item.weight)
-  })
-}
-
 // Goes down the list, and pins each item to its entry in `homes` if equal counts leave room for it.
 fn pinned_while_there_is_room(take items: List<Item>, homes: [Int?], group_count: Int) -> List<Item>
     fails Problem {

@@ -55,13 +55,6 @@ spec fn is_choice_of(chosen: [Int?], homes: [Int?]) -> Bool {
   chosen.size == homes.size and every at, home in chosen { home is none or home == homes[at] }
 }
 
-// The items can be divided with equal counts, and none has a last group that's gone.
-spec fn is_trial(items: [Item], group_count: Int) -> Bool {
-  can_be_divided(items, group_count)
-    and pins_fit(items, group_count)
-    and every item in items { last_of(item) < group_count }
-}
-
 spec fn is_quota_for(limit: Quota, counts: [Int], items: [Item], group_count: Int) -> Bool {
   counts.size == group_count
     and (every g, count in counts { count == pinned_to(g, items) })
@@ -86,18 +79,6 @@ spec fn only_marks_differ(pinned: [Item], items: [Item], group_count: Int) -> Bo
   pinned.size == items.size and every at, item in items {
     pinned[at] == without_mark(item, sticks(item, group_count) and pinned[at].pin is not none)
   }
-}
-
-proof fn last_groups_change_no_pins(trial: [Item], items: [Item], homes: [Int?], group_count: Int) {
-  require can_be_divided(items, group_count), pins_fit(items, group_count)
-  require trial.size == items.size, homes.size == items.size, are_groups(homes, group_count)
-  require every at, item in trial { item == Item { ..items[at], last_group: homes[at] } }
-  claim is_trial(trial, group_count)
-}
-
-proof fn order_changes_no_pins(trial: [Item], unsorted: [Item], group_count: Int) {
-  require is_trial(unsorted, group_count), is_permutation(trial, unsorted)
-  claim is_trial(trial, group_count)
 }
 
 proof fn pins_change_no_weights(pinned: [Item], items: [Item], homes: [Int?], group_count: Int) {
