@@ -18,7 +18,10 @@ import ./layout {
   total_count, total_load, without_groups,
 }
 import ./proofs/sums
-import ./quota { Quota, are_groups, can_even_out, counts_are_within_one, refusals, times_named }
+import ./quota {
+  Quota, admissions, are_groups, can_even_out, counts_are_within_one, is_choice_of, refusals,
+  times_named,
+}
 import ./rebalance
 import ./weightless
 

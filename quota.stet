@@ -26,11 +26,12 @@ pub spec fn shortfall(share: Int, counts: [Int]) -> Int {
   counts.sum(count => max(share - count, 0))
 }
 
+pub spec fn Quota.places(self, counts: [Int]) -> Int { shortfall(@share, counts) + @spare }
+
 // Whether groups with these counts have exactly `left` places under the quota, and that's too few
 // for a larger share.
 pub spec fn Quota.is_for(self, left: Int, counts: [Int]) -> Bool {
-  0 <= @spare < counts.count(count => count <= @share)
-    and shortfall(@share, counts) + @spare == left
+  0 <= @spare < counts.count(count => count <= @share) and @places(counts) == left
 }
 
 // The same, and no group is over the quota.
@@ -101,6 +102,13 @@ pub spec fn times_named(groups: [Int?], g: Int) -> Int { groups.count(group => g
 
 pub spec fn refusals(admitted: [Int?]) -> Int { admitted.count(group => group is none) }
 
+pub spec fn admissions(admitted: [Int?]) -> Int { admitted.size - refusals(admitted) }
+
+// Each entry is as it is in `wanted`, or has been dropped.
+pub spec fn is_choice_of(chosen: [Int?], wanted: [Int?]) -> Bool {
+  chosen.size == wanted.size and every at, group in chosen { group is none or group == wanted[at] }
+}
+
 // Every item wants a group, and if they all got it, none of those would have two more than another.
 pub spec fn are_even(wanted: [Int?], start: [Int]) -> Bool {
   every wish in wanted {
@@ -118,12 +126,9 @@ pub spec fn has_admitted(
   start: [Int],
   share: Int,
 ) -> Bool {
-  admitted.size == wanted.size
-    and counts.size == start.size
-    and (every at, group in admitted { group is none or group == wanted[at] })
-    and every g, count in counts {
-      count == start[g] + times_named(admitted, g) and (count == start[g] or count <= share + 1)
-    }
+  is_choice_of(admitted, wanted) and counts.size == start.size and every g, count in counts {
+    count == start[g] + times_named(admitted, g) and (count == start[g] or count <= share + 1)
+  }
 }
 
 pub spec fn Quota.only_refused_if_full(
@@ -140,16 +145,19 @@ pub spec fn Quota.only_refused_if_full(
 // Goes down a list of items, each of which may want a group, and admits each that there's room for.
 // Returns the groups that they were admitted to. `counts` is kept up to date with them.
 pub fn Quota.admit_each(edit self, wanted: [Int?], edit counts: List<Int>) -> List<Int?> {
-  proved require @is_for(wanted.size, counts) and are_groups(wanted, counts.size)
+  spec places = (old self).places(old counts)
+
+  proved require @is_for(places, counts) and are_groups(wanted, counts.size)
   claim @share == old @share and has_admitted(result, wanted, counts, old counts, @share)
-  claim @is_for(refusals(result), counts) and @only_refused_if_full(result, wanted, counts)
-  claim if are_even(wanted, old counts) { result == wanted }
+  claim @is_for(places - admissions(result), counts)
+    and @only_refused_if_full(result, wanted, counts)
+  claim if places == wanted.size and are_even(wanted, old counts) { result == wanted }
   claim never panics
 
   var admitted = List<Int?>()
   for at, wish in wanted {
     invariant has_admitted(admitted, wanted[..at], counts, old counts, @share)
-    invariant @is_for(wanted.size - at + refusals(admitted), counts)
+    invariant @is_for(places - admissions(admitted), counts)
 
     // A group that turned an item away is still full.
     invariant @only_refused_if_full(admitted, wanted[..at], counts)
@@ -162,11 +170,45 @@ pub fn Quota.admit_each(edit self, wanted: [Int?], edit counts: List<Int>) -> Li
     }
   }
 
-  proof if are_even(wanted, old counts) {
+  proof if places == wanted.size and are_even(wanted, old counts) {
     even_wishes_are_met(self, admitted, wanted, counts, old counts)
   }
 
   admitted
+}
+
+// Like `admit_each`, except that the items that have an entry in `preferred` ask before the others.
+pub fn Quota.admit_preferring(
+  edit self,
+  preferred: [Int?],
+  wanted: [Int?],
+  edit counts: List<Int>,
+) -> List<Int?> {
+  spec places = (old self).places(old counts)
+
+  proved require @is_for(places, counts) and are_groups(wanted, counts.size)
+  proved require is_choice_of(preferred, wanted)
+  claim @share == old @share and has_admitted(result, wanted, counts, old counts, @share)
+  claim @is_for(places - admissions(result), counts)
+    and @only_refused_if_full(result, wanted, counts)
+  claim never panics
+
+  first = @admit_each(preferred, edit counts)
+  waiting = List.filled_by(wanted.size, at => if first[at] is none { wanted[at] } else { none })
+  second = @admit_each(waiting, edit counts)
+  admitted =
+    List.filled_by(wanted.size, at => if first[at] is none { second[at] } else { first[at] })
+  proof rounds_add_up(admitted, first, second)
+  admitted
+}
+
+// Whether `admit_each` would turn no item away.
+pub fn Quota.has_room_for_all(self, wanted: [Int?], counts: [Int]) -> Bool {
+  proved require @is_for(@places(counts), counts) and are_groups(wanted, counts.size)
+  claim never panics
+
+  var quota = copy self, tried = copy counts
+  quota.admit_each(wanted, edit tried) == wanted
 }
 
 pub spec fn are_within_one(counts: [Int]) -> Bool {

@@ -72,6 +72,32 @@ proof fn named_add_up(groups: [Int?], group_count: Int) {
   )
 }
 
+pub proof fn admissions_add_up(admitted: [Int?], counts: [Int], start: [Int]) {
+  require are_groups(admitted, counts.size), counts.size == start.size
+  require every g, count in counts { count == start[g] + times_named(admitted, g) }
+  claim counts.sum() == start.sum() + admissions(admitted)
+
+  named_add_up(admitted, counts.size)
+}
+
+// No item was admitted in both rounds.
+proof fn rounds_add_up(admitted: [Int?], first: [Int?], second: [Int?]) {
+  require first.size == admitted.size, second.size == admitted.size
+  require every at, group in admitted {
+    if first[at] is none { group == second[at] } else { group == first[at] and second[at] is none }
+  }
+
+  claim admissions(admitted) == admissions(first) + admissions(second)
+  claim every g: Int {
+    times_named(admitted, g) == times_named(first, g) + times_named(second, g)
+  }
+
+  if admitted.size > 0 {
+    last = admitted.size - 1
+    rounds_add_up(admitted[..last], first[..last], second[..last])
+  }
+}
+
 // If the places that are left could go to the groups like this, the quota has room for one at `g`.
 pub proof fn has_room_on_the_way(quota: Quota, counts: [Int], more: [Int], g: Int) {
   require more.size == counts.size, quota.is_for(more.sum(), counts)

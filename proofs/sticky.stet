@@ -43,16 +43,16 @@ spec fn pins_fit(items: [Item], group_count: Int) -> Bool {
   }
 }
 
-// Each item is as it was, or has been pinned to its entry in `homes`.
-spec fn has_gained_pins(items: [Item], before: [Item], homes: [Int?]) -> Bool {
-  items.size == before.size and homes.size == before.size and every at, item in items {
-    item == before[at] or (homes[at] is not none and item == Item { ..before[at], pin: homes[at] })
-  }
-}
-
-// Each entry is as it is in `homes`, or has been dropped.
-spec fn is_choice_of(chosen: [Int?], homes: [Int?]) -> Bool {
-  chosen.size == homes.size and every at, home in chosen { home is none or home == homes[at] }
+// The items, with a pin on each that has an entry in `homes`.
+spec fn pinned_in(homes: [Int?], items: [Item]) -> [Item] {
+  range_list(0, items.size).map(at => {
+    item = items.get(at) else Item { weight: 0 }
+    if homes.get(at) is some(home) and home is some(group) {
+      Item { ..item, pin: group }
+    } else {
+      item
+    }
+  })
 }
 
 spec fn is_quota_for(limit: Quota, counts: [Int], items: [Item], group_count: Int) -> Bool {
@@ -81,10 +81,42 @@ spec fn only_marks_differ(pinned: [Item], items: [Item], group_count: Int) -> Bo
   }
 }
 
-proof fn pins_change_no_weights(pinned: [Item], items: [Item], homes: [Int?], group_count: Int) {
-  require can_be_divided(items, group_count), are_groups(homes, group_count)
-  require has_gained_pins(pinned, items, homes)
-  claim can_be_divided(pinned, group_count)
+proof fn new_pins_are_counted(kept: [Int?], items: [Item], g: Int) {
+  require kept.size == items.size, every at, home in kept { home is none or items[at].pin is none }
+  claim pinned_to(g, pinned_in(kept, items)) == pinned_to(g, items) + times_named(kept, g)
+
+  if items.size > 0 {
+    last = items.size - 1
+    new_pins_are_counted(kept[..last], items[..last], g)
+    prove pinned_in(kept, items)
+      == pinned_in(kept[..last], items[..last]) + [pinned_in(kept, items)[last]]
+  }
+}
+
+proof fn the_rest_are_turned_away(
+  limit: Quota,
+  kept: [Int?],
+  homes: [Int?],
+  counts: [Int],
+  start: [Int],
+  items: [Item],
+) {
+  require homes.size == items.size, are_groups(homes, counts.size)
+  require every at, home in homes { home is none or items[at].pin is none }
+  require every g, count in start { count == pinned_to(g, items) and count <= limit.share + 1 }
+  require quota.has_admitted(kept, homes, counts, start, limit.share)
+  require limit.is_for(items.size - start.sum() - admissions(kept), counts)
+  require limit.only_refused_if_full(kept, homes, counts)
+  claim unmet_homes_are_full(pinned_in(kept, items), homes, counts.size)
+
+  pinned = pinned_in(kept, items)
+  prove every g, count in counts { count == pinned_to(g, pinned) } by {
+    new_pins_are_counted(kept, items, g)
+  }
+
+  quota.admissions_add_up(kept, counts, start)
+  prove counts == pin_counts(pinned, counts.size)
+  prove turns_away(limit, pinned, homes, counts.size)
 }
 
 proof fn a_quota_fits_the_pins(limit: Quota, counts: [Int], items: [Item], group_count: Int) {
@@ -141,6 +173,26 @@ proof fn full_groups_have_no_room(limit: Quota, counts: [Int], items: [Item], gr
     } by {
       a_rival_needs_room(limit, counts, items, rival, at)
     }
+  }
+}
+
+// A home that the quota has filled has no room in any division at all.
+proof fn full_homes_have_no_room(items: [Item], homes: [Int?], group_count: Int) {
+  spec has_no_room_left = pins_fit(items, group_count) and every at, home in homes {
+    if home is some(group) and items[at].pin is none { has_no_room(at, group, items, group_count) }
+  }
+
+  require homes.size == items.size,
+    are_groups(homes, group_count),
+    unmet_homes_are_full(items, homes, group_count)
+
+  claim has_no_room_left
+
+  prove every limit: Quota {
+    if turns_away(limit, items, homes, group_count) { has_no_room_left }
+  } by {
+    a_quota_fits_the_pins(limit, pin_counts(items, group_count), items, group_count)
+    full_groups_have_no_room(limit, pin_counts(items, group_count), items, group_count)
   }
 }
 
