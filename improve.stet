@@ -218,9 +218,7 @@ pub fn try_move(edit layout: Layout, at: Int, to: Int, equal_counts: Bool) -> Bo
 
   placed = layout.free[at]
   if placed.weight == 0 or layout.rest(at) <= layout.tallies[to].load { return false }
-  if equal_counts and layout.tallies[placed.group].count <= layout.tallies[to].count {
-    return false
-  }
+  if not layout.permits_a_move(placed.group, to, equal_counts) { return false }
 
   layout.move(at, to)
   true

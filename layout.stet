@@ -96,6 +96,11 @@ pub fn Layout.place(edit self, placed: Placed) {
   @free.push(placed)
 }
 
+// Counts that are within one of each other only stay so if an item goes to a smaller group.
+pub fn Layout.permits_a_move(self, from: Int, to: Int, equal_counts: Bool) -> Bool {
+  not equal_counts or @tallies[from].count > @tallies[to].count
+}
+
 // Puts the free item at position `at` in another group.
 pub fn Layout.move(edit self, at: Int, to: Int) {
   proved require 0 <= at < @free.size and 0 <= to < @tallies.size

@@ -37,9 +37,7 @@ pub fn find(layout: Layout, equal_counts: Bool) -> List<Lead> {
     if placed.weight <= lead.gain { continue }
 
     given = Offer { weight: placed.weight, rest: layout.rest(at), group: placed.group }
-    if not equal_counts or layout.tallies[placed.group].count > layout.tallies[lightest].count {
-      lead.consider(given, nothing)
-    }
+    if layout.permits_a_move(placed.group, lightest, equal_counts) { lead.consider(given, nothing) }
 
     while offers.last() is some(offer) and offer.weight >= given.weight { _ = offers.pop() }
     if offers.last() is some(lowest) and given.rest - lowest.rest > lead.gain {

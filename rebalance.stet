@@ -182,7 +182,7 @@ fn pass_in_bulk(edit layout: Layout, pair: Pair, equal_counts: Bool) -> Bool {
 
     half = pair.gap(layout) / 2
     var exchange = Exchange { given, taken: none }
-    if given.weight > half or not pair.allows_a_move(layout, equal_counts) {
+    if given.weight > half or not layout.permits_a_move(pair.giver, pair.taker, equal_counts) {
       exchange.taken = takes.first() else break
       takes = takes[1..]
     }
@@ -205,7 +205,7 @@ fn pass_once(edit layout: Layout, pair: Pair, equal_counts: Bool) -> Bool {
 
   gap = pair.gap(layout)
   var best: Exchange? = none
-  if pair.allows_a_move(layout, equal_counts) {
+  if layout.permits_a_move(pair.giver, pair.taker, equal_counts) {
     for given in nearest(pair.gives, 0, gap / 2) {
       best = better(best, Exchange { given, taken: none }, gap)
     }
@@ -254,10 +254,6 @@ fn Exchange.gain(self, gap: Int) -> Int {
 
 fn Pair.gap(self, layout: Layout) -> Int {
   layout.tallies[@giver].load - layout.tallies[@taker].load
-}
-
-fn Pair.allows_a_move(self, layout: Layout, equal_counts: Bool) -> Bool {
-  not equal_counts or layout.tallies[@giver].count > layout.tallies[@taker].count
 }
 
 fn try_exchange(edit layout: Layout, exchange: Exchange, taker: Int, equal_counts: Bool) -> Bool {
