@@ -15,6 +15,14 @@ import ./quota { counts_are_within_one }
 // this many, so the limit only stops a slow approach from taking too long.
 const round_limit = 64
 
+// An exchange is good enough if its gain is over the gap divided by the first of these, or over the
+// best gain divided by the second.
+const fair_part_of_gap = 8
+const fair_part_of_best = 2
+
+// A gap that's more than this many times the best gain takes many items to close, whichever go.
+const wide_gap_in_gains = 64
+
 // A free item. `at` is its position in `layout.free`.
 data Member { weight: Int, at: Int }
 
@@ -25,16 +33,20 @@ data Exchange { given: Member, taken: Member? }
 // to gain more than `bar`.
 type Pair { giver: Int, taker: Int, gives: [Member], takes: [Member], bar: Int }
 
-// What's known during one round, in which each group is paired once at most.
+// What's known during one round, in which each group is paired once at most. The round works inward
+// from both ends of `order`, and the groups from `light` to `heavy` are still to have their turn.
 type Round {
+  loads: List<Int>,  // As they were when the round began.
+  order: List<Int>,  // The groups, from the lightest to the heaviest.
+  light: Int,
+  heavy: Int,
   members: List<List<Member>>,
   is_paired: List<Bool>,
   most_passed: Int = 0,  // The largest load that a giver has passed on.
-
-  // These take a pass over all of the items, so they're only found once a pairing has failed.
-  leads: List<Lead> = [],
-  best_gain: Int? = none,
 }
+
+// The heaviest and the lightest of the groups that are still to have their turn.
+data Ends { giver: Int, taker: Int, gap: Int }
 
 pub fn narrow_gaps(edit layout: Layout, equal_counts: Bool) {
   proved require not equal_counts or counts_are_within_one(layout.tallies)
@@ -55,48 +67,101 @@ pub fn narrow_gaps(edit layout: Layout, equal_counts: Bool) {
   }
 }
 
-// Pairs the heaviest group with the lightest, the next with the next, and so on, and brings each
-// pair closer together. A giver that can't help its partner follows its lead instead. Returns
-// whether anything changed.
+// Brings the groups closer together in pairs, and returns whether anything changed.
 fn pair_off(edit layout: Layout, equal_counts: Bool) -> Bool {
   proved require not equal_counts or counts_are_within_one(layout.tallies)
   claim only_improves(layout, old layout, equal_counts)
   claim never panics
 
-  loads = layout.tallies.map(tally => tally.load)
-  var order = List.filled_by(loads.size, group => group)
-  order.sort_by_int(group => loads[group])
+  var round = Round.new(layout)
+  round.pair_the_ends(edit layout, equal_counts)
 
-  var round = Round { members: members_by_group(layout), is_paired: List.filled(loads.size, false) }
-  var light = 0, heavy = order.size - 1
-  while light < heavy {
-    decreases (heavy - light, Int(round.leads.is_empty()))
-
-    (giver, taker) = (order[heavy], order[light])
-    gap = loads[giver] - loads[taker]
-
-    // Work on a small gap would be undone when those groups take their share of a large one.
-    if gap <= round.most_passed { break }
-
-    lead = round.leads.get(giver)
-    bar = round.bar(giver, gap)
-    if round.is_paired[taker] {
-      light += 1
-    } else if round.is_paired[giver] or (lead is some(Lead { gain, .. }) and gain <= bar) {
-      heavy -= 1
-    } else if round.try_pair(edit layout, giver, taker, bar, equal_counts) {
-      heavy -= 1
-    } else if lead is some(Lead { taker: other, .. }) {
-      // If the giver's lead is no use either, it may be the taker that's stuck.
-      if not round.try_pair(edit layout, giver, other, bar, equal_counts) { light += 1 }
-      heavy -= 1
-    } else {
-      round.leads = leads.find(layout, equal_counts)
-      round.best_gain = round.leads.map(found => found.gain).max()
-    }
+  // The leads take a pass over all of the items, so they're only found once a pairing has failed.
+  if round.ends() is not none {
+    round.pair_with_leads(edit layout, leads.find(layout, equal_counts), equal_counts)
   }
 
   round.most_passed > 0
+}
+
+fn Round.new(layout: Layout) -> Round {
+  claim result.is_for(layout)
+  claim never panics
+
+  loads = layout.tallies.map(tally => tally.load)
+  var order = List.filled_by(loads.size, group => group)
+  order.sort_by_int(group => loads[group])
+  Round {
+    light: 0,
+    heavy: order.size - 1,
+    members: members_by_group(layout),
+    is_paired: List.filled(order.size, false),
+    loads,
+    order,
+  }
+}
+
+// Returns none once the round is over.
+fn Round.ends(self) -> Ends? {
+  if @light >= @heavy { return none }
+
+  (giver, taker) = (@order[@heavy], @order[@light])
+  gap = @loads[giver] - @loads[taker]
+
+  // Work on a small gap would be undone when those groups take their share of a large one.
+  if gap <= @most_passed { none } else { Ends { giver, taker, gap } }
+}
+
+// Pairs the heaviest group with the lightest, the next with the next, and so on, until a pair can't
+// be brought closer together.
+fn Round.pair_the_ends(edit self, edit layout: Layout, equal_counts: Bool) {
+  proved require @is_for(layout)
+  proved require not equal_counts or counts_are_within_one(layout.tallies)
+  claim only_improves(layout, old layout, equal_counts) and @is_for(layout)
+  claim never panics
+  claim terminates
+
+  while @ends() is some(Ends { giver, taker, gap }) {
+    invariant only_improves(layout, old layout, equal_counts) and @is_for(layout)
+    decreases @heavy - @light
+
+    // Without the leads, the best gain isn't known, but the giver can't gain more than this.
+    heaviest = @members[giver].last()?.weight else 0
+    if not @try_pair(edit layout, giver, taker, bar_for(gap, heaviest), equal_counts) { return }
+    @light += 1
+    @heavy -= 1
+  }
+}
+
+// Goes on with the round, but a giver that can't help the lightest group follows its lead instead.
+fn Round.pair_with_leads(edit self, edit layout: Layout, lead_of: [Lead], equal_counts: Bool) {
+  proved require @is_for(layout) and lead_of.size == layout.tallies.size
+  proved require every lead in lead_of { 0 <= lead.taker < layout.tallies.size }
+  proved require not equal_counts or counts_are_within_one(layout.tallies)
+  claim only_improves(layout, old layout, equal_counts)
+  claim never panics
+  claim terminates
+
+  best_gain = lead_of.map(lead => lead.gain).max() else panic("there is at least one group")
+  while @ends() is some(Ends { giver, taker, gap }) {
+    invariant only_improves(layout, old layout, equal_counts) and @is_for(layout)
+    decreases @heavy - @light
+
+    if @is_paired[taker] {
+      @light += 1
+      continue
+    }
+
+    @heavy -= 1
+    (lead, bar) = (lead_of[giver], bar_for(gap, best_gain))
+    if @is_paired[giver] or lead.gain <= bar { continue }
+
+    has_given = @try_pair(edit layout, giver, taker, bar, equal_counts)
+      or @try_pair(edit layout, giver, lead.taker, bar, equal_counts)
+
+    // If the giver's lead is no use either, it may be the taker that's stuck.
+    if not has_given { @light += 1 }
+  }
 }
 
 // Brings two groups closer together, or returns false if it can't.
@@ -112,7 +177,7 @@ fn Round.try_pair(
   proved require 0 <= giver < layout.tallies.size and 0 <= taker < layout.tallies.size
   proved require not equal_counts or counts_are_within_one(layout.tallies)
   claim only_improves(layout, old layout, equal_counts)
-  claim @is_for(layout) and @leads == old @leads
+  claim @is_for(layout) and @light == old @light and @heavy == old @heavy
   claim never panics
 
   if @is_paired[taker] { return false }
@@ -134,9 +199,9 @@ fn Round.try_pair(
 // heavy one, perhaps between two other groups, would do as much. So an exchange has to close a fair
 // part of its gap, or be nearly as good as any. But a gap that even the best would hardly dent
 // takes many items anyway, and then any will do.
-fn Round.bar(self, giver: Int, gap: Int) -> Int {
-  best = @best_gain else @members[giver].last()?.weight else 0
-  if gap / 64 > best { 0 } else { min(gap / 8, best / 2) }
+fn bar_for(gap: Int, best_gain: Int) -> Int {
+  if gap / wide_gap_in_gains > best_gain { return 0 }
+  min(gap / fair_part_of_gap, best_gain / fair_part_of_best)
 }
 
 // The layout has to be sorted, for each group's items to be in order.

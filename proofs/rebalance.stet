@@ -26,8 +26,11 @@ spec fn Pair.is_in(self, layout: Layout) -> Bool {
 spec fn Round.is_for(self, layout: Layout) -> Bool {
   @members.size == layout.tallies.size
     and @is_paired.size == layout.tallies.size
-    and (@leads.is_empty() or @leads.size == layout.tallies.size)
-    and (every lead in @leads { 0 <= lead.taker < layout.tallies.size })
+    and @loads.size == layout.tallies.size
+    and (every load in @loads { load >= 0 })
+    and (every group in @order { 0 <= group < layout.tallies.size })
+    and 0 <= @light
+    and @heavy < @order.size
     and every group in @members {
       every member in group { member.is_in(layout) }
     }
