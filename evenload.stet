@@ -5,7 +5,12 @@ pub module
 // What's promised, and then the work in the order that it's done.
 part promises, lemmas
 part request, sticky, crowding, steps, placing
-part proofs/crowding, proofs/evenload, proofs/fewest, proofs/homes, proofs/lemmas, proofs/others
+part proofs/crowding
+part proofs/evenload
+part proofs/fewest
+part proofs/homes
+part proofs/lemmas
+part proofs/weightless_last
 part proofs/staying, proofs/sticky
 
 import ./choice { counts_after, is_placeable, places_each }

@@ -2,8 +2,9 @@
 
 part of evenload
 
-// Without equal counts, adding unpinned weightless items anywhere in a list moves no other item.
-// Those that stick to a group count as pinned.
+// Without equal counts, adding unpinned weightless items anywhere in a list moves no item that has
+// a weight or a pin. It can move the unpinned weightless ones. An item that sticks to a group
+// counts as pinned.
 pub proof fn weightless_items_move_no_others(
   a: [Item],
   b: [Item],
@@ -12,11 +13,11 @@ pub proof fn weightless_items_move_no_others(
 ) {
   spec (held_a, held_b) = (as_pinned(a, group_count), as_pinned(b, group_count))
 
-  require other_items(held_a) == other_items(held_b)
+  require with_weight_or_pin(held_a) == with_weight_or_pin(held_b)
 
   claim if divide(a, group_count, method) returns of_a
       and divide(b, group_count, method) returns of_b {
-    groups_of_others(of_a, held_a) == groups_of_others(of_b, held_b)
+    groups_with_weight_or_pin(of_a, held_a) == groups_with_weight_or_pin(of_b, held_b)
   }
 
   if divide(a, group_count, method) returns _ and divide(b, group_count, method) returns _ {

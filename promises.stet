@@ -201,17 +201,19 @@ pub spec fn weightless_count(group: Group, items: [Item]) -> Int {
   group.items.count(item => weight_of(items, item) == 0)
 }
 
-// Whether an item is anything other than an unpinned weightless one.
-pub spec fn is_other(item: Item) -> Bool { item.weight != 0 or item.pin is not none }
+// Without equal counts, these items are divided first, and the rest are then shared out.
+pub spec fn has_weight_or_pin(item: Item) -> Bool { item.weight != 0 or item.pin is not none }
 
-pub spec fn other_items(items: [Item]) -> [Item] { items.filter(item => is_other(item)) }
-
-pub spec fn other_positions(items: [Item]) -> [Int] {
-  range_list(0, items.size).filter(at => items.get(at) is some(item) and is_other(item))
+pub spec fn with_weight_or_pin(items: [Item]) -> [Item] {
+  items.filter(item => has_weight_or_pin(item))
 }
 
-pub spec fn groups_of_others(division: Division, items: [Item]) -> [Int?] {
-  other_positions(items).map(at => division.group_of.get(at))
+pub spec fn positions_with_weight_or_pin(items: [Item]) -> [Int] {
+  range_list(0, items.size).filter(at => items.get(at) is some(item) and has_weight_or_pin(item))
+}
+
+pub spec fn groups_with_weight_or_pin(division: Division, items: [Item]) -> [Int?] {
+  positions_with_weight_or_pin(items).map(at => division.group_of.get(at))
 }
 
 // Whether two groups would be closer together if one passed this much load to the other.
@@ -352,7 +354,7 @@ pub spec fn had_no_swap_to_make(items: [Item]) -> Bool {
 
 pub spec fn were_shared_out(items: [Item], group_count: Int) -> Bool {
   every item in items {
-    is_other(item) or every g in 0..group_count {
+    has_weight_or_pin(item) or every g in 0..group_count {
       last_weightless_count(items, last_of(item)) <= last_weightless_count(items, g) + 1
     }
   }

@@ -23,8 +23,8 @@ fn divide_unmarked(
   }
 
   claim if succeeds and not equal_counts {
-    settled_layout(other_items(items), group_count, method, false) returns alone
-      and groups_of_others(result, items) == groups_in(alone)
+    settled_layout(with_weight_or_pin(items), group_count, method, false) returns alone
+      and groups_with_weight_or_pin(result, items) == groups_in(alone)
   }
 
   claim if succeeds and method == :differencing { differencing.choose_groups called }
@@ -46,9 +46,9 @@ fn divide_unmarked(
   proof stays_settled(division, layout, placements, items, equal_counts)
   proof if not equal_counts { stays_shared_out(division, layout, placements, items) }
   proof if not equal_counts
-      and settled_layout(other_items(items), group_count, method, false) returns alone {
-    if every item in items { is_other(item) } { extends_itself(layout, items) }
-    others_keep_their_groups(division, layout, alone, placements, items)
+      and settled_layout(with_weight_or_pin(items), group_count, method, false) returns alone {
+    if every item in items { has_weight_or_pin(item) } { extends_itself(layout, items) }
+    kept_items_keep_their_groups(division, layout, alone, placements, items)
   }
 
   proof still_none_made_way(division, layout, placements, items)
@@ -61,8 +61,9 @@ fn divide_unmarked(
 
 fn is_shared_out(item: Item) -> Bool { item.weight == 0 and item.pin is none }
 
-// Divides the other items as a list of their own, and then shares out the unpinned weightless ones.
-// It never really fails, since only equal counts can be refused here.
+// Keeps the items that have a weight or a pin, and divides them as a list of their own. Then it
+// shares out those that were left out. It never really fails, since only equal counts can be
+// refused here.
 fn with_weightless_last(items: [Item], group_count: Int, method: Method) -> Layout fails Problem {
   proved require can_be_divided(items, group_count)
   claim succeeds and is_settled(result, items, group_count, false)
@@ -75,26 +76,26 @@ fn with_weightless_last(items: [Item], group_count: Int, method: Method) -> Layo
   }
 
   claim if succeeds {
-    settled_layout(other_items(items), group_count, method, false) returns alone
+    settled_layout(with_weight_or_pin(items), group_count, method, false) returns alone
       and extends(result, alone, items)
   }
 
   claim never panics
 
-  others = items.filter(item => not is_shared_out(item))
+  kept_items = items.filter(item => not is_shared_out(item))
   positions = List.filled_by(items.size, at => at)
   kept = positions.filter(at => not is_shared_out(items[at]))
   left_out = positions.filter(at => is_shared_out(items[at]))
-  prove others == other_items(items)
+  prove kept_items == with_weight_or_pin(items)
   prove positions == range_list(0, items.size)
-  prove kept == other_positions(items)
+  prove kept == positions_with_weight_or_pin(items)
   prove left_out == shared_positions(items)
-  proof others_can_be_divided(items, group_count)
+  proof kept_items_can_be_divided(items, group_count)
   proof positions_are_split(items)
 
-  proof if were_settled(items, group_count, false) { others_were_settled(items, group_count) }
+  proof if were_settled(items, group_count, false) { kept_items_were_settled(items, group_count) }
 
-  var layout = settled_layout(others, group_count, method, equal_counts: false)
+  var layout = settled_layout(kept_items, group_count, method, equal_counts: false)
   spec settled = layout
   layout.renumber(kept)
   spec renumbered = layout

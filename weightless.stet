@@ -6,9 +6,9 @@ part proofs/weightless
 import ./layout { Layout, Placed, Tally, total_count }
 import ./quota { Quota, are_even, are_groups, refusals, shortfall, times_named }
 
-// The fields are in the order that decides which group gets the next item. `others` is a tally of
+// The fields are in the order that decides which group gets the next item. `weighted` is a tally of
 // the group's items that weigh something.
-data Candidate { weightless_count: Int, others: Tally, group: Int }
+data Candidate { weightless_count: Int, weighted: Tally, group: Int }
 
 Candidate is Ordered
 
@@ -119,7 +119,7 @@ fn choose_groups(homes: [Int?], start: [Int], tallies: [Tally]) -> List<Int> {
   staying = quota.admit_each(homes, edit counts)
   candidates = List.filled_by(counts.size, group => Candidate {
     weightless_count: counts[group],
-    others: Tally { load: tallies[group].load, count: tallies[group].count - start[group] },
+    weighted: Tally { load: tallies[group].load, count: tallies[group].count - start[group] },
     group,
   })
 

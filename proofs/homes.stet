@@ -123,18 +123,19 @@ proof fn neither_kind_made_way(
 ) {
   spec shared = shared_positions(items)
 
-  require holds(alone, other_items(items)), between.is_renumbered(alone, other_positions(items))
+  require holds(alone, with_weight_or_pin(items)),
+    between.is_renumbered(alone, positions_with_weight_or_pin(items))
   require weightless.has_added(layout, between, shared), homes.size == shared.size
   require every at, item in shared {
     is_home(homes[at], last_group_of(items, item), layout.tallies.size)
   }
 
-  require none_made_way(alone, other_items(items))
+  require none_made_way(alone, with_weight_or_pin(items))
   require weightless.none_is_displaced(weightless.added_groups(layout, between), homes)
 
   claim none_made_way(layout, items)
 
-  others_line_up(items)
+  kept_positions_line_up(items)
   groups = weightless.added_groups(layout, between)
   prove every at, placed in layout.free {
     if at < alone.free.size {
@@ -142,7 +143,7 @@ proof fn neither_kind_made_way(
         and placed.weight > 0
         and placed.group == alone.free[at].group
         and last_group_of(items, placed.item)
-          == last_group_of(other_items(items), alone.free[at].item)
+          == last_group_of(with_weight_or_pin(items), alone.free[at].item)
     } else {
       placed.weight == 0
         and placed.group == groups[at - alone.free.size]

@@ -47,10 +47,10 @@ proof fn unmarked_weightless_move_none(a: [Item], b: [Item], group_count: Int, m
   spec (total_a, total_b) = (a.sum(item => item.weight), b.sum(item => item.weight))
 
   require can_be_divided(a, group_count), can_be_divided(b, group_count)
-  require other_items(a) == other_items(b)
+  require with_weight_or_pin(a) == with_weight_or_pin(b)
 
   claim if divide_unmarked(a, total_a, group_count, method, false) returns of_a
       and divide_unmarked(b, total_b, group_count, method, false) returns of_b {
-    groups_of_others(of_a, a) == groups_of_others(of_b, b)
+    groups_with_weight_or_pin(of_a, a) == groups_with_weight_or_pin(of_b, b)
   }
 }

@@ -92,11 +92,13 @@ proof fn starts_settled(layout: Layout, items: [Item], equal_counts: Bool) {
   prove every placed in layout.free { last_of(items[placed.item]) == placed.group }
 }
 
-proof fn others_were_settled(items: [Item], group_count: Int) {
+proof fn kept_items_were_settled(items: [Item], group_count: Int) {
   require were_settled(items, group_count, false)
-  claim were_settled(other_items(items), group_count, false)
+  claim were_settled(with_weight_or_pin(items), group_count, false)
 
-  prove every g in 0..group_count { last_load(other_items(items), g) == last_load(items, g) }
+  prove every g in 0..group_count {
+    last_load(with_weight_or_pin(items), g) == last_load(items, g)
+  }
 }
 
 proof fn weightless_homes_are_even(between: Layout, layout: Layout, homes: [Int?], items: [Item]) {
@@ -112,7 +114,10 @@ proof fn weightless_homes_are_even(between: Layout, layout: Layout, homes: [Int?
   earlier = between.free.map(placed => placed.item)
   prove layout.free.map(placed => placed.item) == earlier + shared
   prove every item in earlier { weight_of(items, item) > 0 }
-  prove every item in shared { 0 <= item < items.size and not is_other(items[item]) }
+  prove every item in shared {
+    0 <= item < items.size and not has_weight_or_pin(items[item])
+  }
+
   prove have_stayed(layout.pinned, items)
   prove every g in 0..layout.tallies.size {
     weightless.weightless_in(layout.pinned, g) + times_named(homes, g)
@@ -134,15 +139,17 @@ proof fn both_kinds_stay(
 ) {
   spec shared = shared_positions(items)
 
-  require holds(alone, other_items(items)), between.is_renumbered(alone, other_positions(items))
-  require have_stayed(alone.free, other_items(items)), weightless.has_added(layout, between, shared)
+  require holds(alone, with_weight_or_pin(items)),
+    between.is_renumbered(alone, positions_with_weight_or_pin(items))
+  require have_stayed(alone.free, with_weight_or_pin(items)),
+    weightless.has_added(layout, between, shared)
   require weightless.are_homes(weightless.added_groups(layout, between), homes)
   require homes.size == shared.size,
     every at, item in shared { homes[at] == last_group_of(items, item) }
 
   claim have_stayed(layout.free, items)
 
-  others_line_up(items)
+  kept_positions_line_up(items)
 }
 
 proof fn none_is_listed(division: Division, layout: Layout, placements: [Placed], items: [Item]) {

@@ -1,19 +1,20 @@
-// Carries what's known about a layout of the other items over to the caller's whole list, which has
-// unpinned weightless items too.
+// Why `with_weightless_last` keeps the promises. The "kept" items are those that have a weight or a
+// pin, and this carries what's known about a layout of just those over to the caller's whole list.
 
 part of evenload
 
 spec fn shared_positions(items: [Item]) -> [Int] {
-  range_list(0, items.size).filter(at => items.get(at) is some(item) and not is_other(item))
+  range_list(0, items.size)
+    .filter(at => items.get(at) is some(item) and not has_weight_or_pin(item))
 }
 
-// The layout has each of the other items in the group that `alone`, a layout of just those, has it.
+// The layout has each of the kept items in the group that `alone`, a layout of just those, has it.
 spec fn extends(layout: Layout, alone: Layout, items: [Item]) -> Bool {
-  holds(alone, other_items(items))
+  holds(alone, with_weight_or_pin(items))
     and starts_with_renumbered(
       layout.pinned + layout.free,
       alone.pinned + alone.free,
-      other_positions(items),
+      positions_with_weight_or_pin(items),
     )
 }
 
@@ -28,46 +29,53 @@ spec fn group_in(all: [Placed], item: Int) -> Int? {
   all[at].group
 }
 
-proof fn others_line_up(items: [Item]) {
-  claim other_positions(items).size == other_items(items).size
-  claim every k, at in other_positions(items) { items.get(at) == other_items(items).get(k) }
+proof fn kept_positions_line_up(items: [Item]) {
+  claim positions_with_weight_or_pin(items).size == with_weight_or_pin(items).size
+  claim every k, at in positions_with_weight_or_pin(items) {
+    items.get(at) == with_weight_or_pin(items).get(k)
+  }
 
   if items.size > 0 {
     earlier = items[..items.size - 1]
-    others_line_up(earlier)
+    kept_positions_line_up(earlier)
     filter_same(
       range_list(0, earlier.size),
-      at => items.get(at) is some(item) and is_other(item),
-      at => earlier.get(at) is some(item) and is_other(item),
+      at => items.get(at) is some(item) and has_weight_or_pin(item),
+      at => earlier.get(at) is some(item) and has_weight_or_pin(item),
     )
-    if is_other(items[earlier.size]) {
-      prove other_positions(items) == other_positions(earlier) + [earlier.size]
+    if has_weight_or_pin(items[earlier.size]) {
+      prove positions_with_weight_or_pin(items)
+        == positions_with_weight_or_pin(earlier) + [earlier.size]
     } else {
-      prove other_positions(items) == other_positions(earlier)
+      prove positions_with_weight_or_pin(items) == positions_with_weight_or_pin(earlier)
     }
   }
 }
 
-proof fn others_can_be_divided(items: [Item], group_count: Int) {
+proof fn kept_items_can_be_divided(items: [Item], group_count: Int) {
   require can_be_divided(items, group_count)
-  claim can_be_divided(other_items(items), group_count)
+  claim can_be_divided(with_weight_or_pin(items), group_count)
 }
 
 proof fn positions_are_split(items: [Item]) {
-  claim is_permutation(other_positions(items) + shared_positions(items), range_list(0, items.size))
-  claim other_items(items).size + shared_positions(items).size == items.size
+  claim is_permutation(
+    positions_with_weight_or_pin(items) + shared_positions(items),
+    range_list(0, items.size),
+  )
+  claim with_weight_or_pin(items).size + shared_positions(items).size == items.size
 
-  others_line_up(items)
+  kept_positions_line_up(items)
 }
 
 proof fn holds_every_item(alone: Layout, between: Layout, layout: Layout, items: [Item]) {
-  require holds(alone, other_items(items)), between.is_renumbered(alone, other_positions(items))
+  require holds(alone, with_weight_or_pin(items)),
+    between.is_renumbered(alone, positions_with_weight_or_pin(items))
   require weightless.has_added(layout, between, shared_positions(items))
   claim holds(layout, items)
   claim extends(layout, alone, items)
 
-  positions = other_positions(items)
-  others_line_up(items)
+  positions = positions_with_weight_or_pin(items)
+  kept_positions_line_up(items)
   positions_are_split(items)
   numbers = alone.pinned.map(placed => placed.item) + alone.free.map(placed => placed.item)
   moved = between.pinned.map(placed => placed.item) + between.free.map(placed => placed.item)
@@ -107,14 +115,14 @@ proof fn weightless_items_unsettle_nothing(
 }
 
 proof fn extends_itself(layout: Layout, items: [Item]) {
-  require holds(layout, items), every item in items { is_other(item) }
-  claim other_items(items) == items and extends(layout, layout, items)
+  require holds(layout, items), every item in items { has_weight_or_pin(item) }
+  claim with_weight_or_pin(items) == items and extends(layout, layout, items)
 
-  prove other_items(items) == items
-  prove other_positions(items) == range_list(0, items.size)
+  prove with_weight_or_pin(items) == items
+  prove positions_with_weight_or_pin(items) == range_list(0, items.size)
 }
 
-proof fn others_keep_their_groups(
+proof fn kept_items_keep_their_groups(
   division: Division,
   layout: Layout,
   alone: Layout,
@@ -123,11 +131,11 @@ proof fn others_keep_their_groups(
 ) {
   require extends(layout, alone, items), is_permutation(placements, layout.pinned + layout.free)
   require lines_up(placements, items), describes(division, placements, layout.tallies)
-  claim groups_of_others(division, items) == groups_in(alone)
+  claim groups_with_weight_or_pin(division, items) == groups_in(alone)
 
-  others_line_up(items)
+  kept_positions_line_up(items)
 
-  each_item_is_found(alone, other_items(items), groups_of_others(division, items))
+  each_item_is_found(alone, with_weight_or_pin(items), groups_with_weight_or_pin(division, items))
 }
 
 proof fn each_item_is_found(layout: Layout, items: [Item], groups: [Int?]) {
