@@ -52,12 +52,12 @@ pub fn choose_groups(layout: Layout) -> List<Int> {
   // What one hand is over or short by is made up by the next, so that it doesn't pile up.
   var owed = 0.0
   for pool in pools_of(hands, cards) {
-    invariant deck.is_part_of(cards.size) and are_groups(groups, layout)
+    invariant deck.is_part_of(cards.size) and has_a_group_for_each(groups, layout)
 
     pooled = waiting.first_items(pool.size)
     waiting = waiting[pooled.size..]
     for hand in pooled {
-      invariant deck.is_part_of(cards.size) and are_groups(groups, layout)
+      invariant deck.is_part_of(cards.size) and has_a_group_for_each(groups, layout)
 
       owed += pool.mean() - hand.fixed_load
       for card in deck.draw(hand.count, owed, proof_only(cards.size)) {

@@ -16,7 +16,7 @@ test "with equal counts, a full group is passed over however light it is" {
   expect choose_groups([9, 1, 1, 1, 1], empty(2), true) == [0, 1, 1, 1, 0]
 }
 
-// Whether dealing out `left` more items, each to the smallest group, ends with equal counts.
+// Whether adding `left` more items, each to the smallest group, ends with equal counts.
 fn can_be_evened(tallies: [Tally], left: Int) -> Bool {
   var counts = tallies.map(tally => tally.count).sorted()
   for _ in 0..left {

@@ -1,9 +1,13 @@
-// The final pass: moves and swaps free items until no two groups can be brought closer together.
+// The final pass: rearranges the free items until no move or swap brings two groups closer
+// together.
 //
 // An item's "rest" is the load that shares a group with it. Moving an item narrows the gap between
 // two groups exactly when it weighs something and its rest is more than the other group's load.
 // Swapping two items narrows it exactly when the heavier item also has the larger rest. So no swap
 // helps any pair of groups once the rests rise as the weights fall, and getting there is a sort.
+//
+// If that's slow to settle, the pass also tries dealing all of the free items afresh (deal.stet),
+// and takes the deal if it's more even. That can change the group of nearly every item.
 
 import ./deal
 import ./layout { Layout, have_same_items, total_load }

@@ -55,9 +55,9 @@ pub fn Quota.for_adding(added: Int, start: [Tally]) -> Quota? {
   Quota { share, spare }
 }
 
-// Returns the quota for dealing `added` items, each to a group that has the fewest. A group that's
-// over the quota already gets none.
-pub fn Quota.for_dealing(added: Int, counts: [Int]) -> Quota {
+// Returns the quota for sharing out `added` items, each to a group that has the fewest. A group
+// that's over the quota already gets none.
+pub fn Quota.for_sharing_out(added: Int, counts: [Int]) -> Quota {
   proved require counts.size >= 1 and added >= 0
   proved require every count in counts { 0 <= count <= Size.max_items() - added }
   claim result.is_for(added, counts)

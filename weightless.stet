@@ -62,7 +62,7 @@ pub spec fn are_homes(groups: [Int], homes: [Int?]) -> Bool {
   groups.size == homes.size and every at, group in groups { homes[at] == group }
 }
 
-// Each item in turn stays in its home if an even share is still possible, and the rest are dealt
+// Each item in turn stays in its home if an even share is still possible, and the rest are shared
 // out. `items` are positions in the caller's list, and `homes` has an entry for each.
 pub fn share_out(edit layout: Layout, items: [Int], homes: [Int?]) {
   proved require every placed in layout.free { placed.weight > 0 }
@@ -115,7 +115,7 @@ fn choose_groups(homes: [Int?], start: [Int], tallies: [Tally]) -> List<Int> {
   claim if are_even(homes, start) { are_homes(result, homes) }
   claim never panics
 
-  var quota = Quota.for_dealing(homes.size, start), counts = copy start
+  var quota = Quota.for_sharing_out(homes.size, start), counts = copy start
   staying = quota.admit_each(homes, edit counts)
   candidates = List.filled_by(counts.size, group => Candidate {
     weightless_count: counts[group],
@@ -136,7 +136,7 @@ fn choose_groups(homes: [Int?], start: [Int], tallies: [Tally]) -> List<Int> {
       staying[k] == group or (staying[k] is none and quota.has_room(counts[group]))
     }
 
-    invariant can_deal(quota, counts, refusals(staying) - refusals(staying[..at]), now)
+    invariant can_share_out(quota, counts, refusals(staying) - refusals(staying[..at]), now)
 
     if home is some(group) {
       groups.push(group)
@@ -144,19 +144,19 @@ fn choose_groups(homes: [Int?], start: [Int], tallies: [Tally]) -> List<Int> {
       spec left = refusals(staying) - refusals(staying[..at])
       prove left >= 1
       proof one_has_room(quota, counts, left, now)
-      group = deal(edit queue, proof_only(now))
-      proof deals_one(quota, counts, left, now, group)
+      group = give_one(edit queue, proof_only(now))
+      proof one_is_shared_out(quota, counts, left, now, group)
       spec now = now.with_item_at(group, now[group] + 1)
       groups.push(group)
     }
   }
 
-  proof all_are_dealt(quota, start, counts, now, groups)
+  proof all_are_shared_out(quota, start, counts, now, groups)
   groups
 }
 
 // Gives one more item to the group that comes first, and returns that group.
-fn deal(edit queue: Heap<Candidate>, counts: ProofOnly<List<Int>>) -> Int {
+fn give_one(edit queue: Heap<Candidate>, counts: ProofOnly<List<Int>>) -> Int {
   proved require is_heap(queue.items(), comes_first) and is_queue_for(queue.items(), counts)
   proved require any g in 0..counts.size { counts[g] <= Size.max_items() }
   claim 0 <= result < counts.size and every count in counts { counts[result] <= count }

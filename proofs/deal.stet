@@ -6,7 +6,7 @@ spec fn are_cards(cards: [Card], size: Int) -> Bool {
   every card in cards { 0 <= card.at < size }
 }
 
-spec fn are_groups(groups: [Int], layout: Layout) -> Bool {
+spec fn has_a_group_for_each(groups: [Int], layout: Layout) -> Bool {
   groups.size == layout.free.size and every group in groups { 0 <= group < layout.tallies.size }
 }
 

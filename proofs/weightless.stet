@@ -36,8 +36,8 @@ spec fn is_even_share(groups: [Int], start: [Int]) -> Bool {
   }
 }
 
-// Dealing has taken the counts from `before` to `now`, and the quota still has `left` places.
-spec fn can_deal(quota: Quota, before: [Int], left: Int, now: [Int]) -> Bool {
+// Sharing out has taken the counts from `before` to `now`, and the quota still has `left` places.
+spec fn can_share_out(quota: Quota, before: [Int], left: Int, now: [Int]) -> Bool {
   spare = left - shortfall(quota.share, now)
   now.size == before.size
     and 0 <= spare <= quota.spare
@@ -46,19 +46,19 @@ spec fn can_deal(quota: Quota, before: [Int], left: Int, now: [Int]) -> Bool {
 }
 
 proof fn one_has_room(quota: Quota, before: [Int], left: Int, now: [Int]) {
-  require can_deal(quota, before, left, now)
+  require can_share_out(quota, before, left, now)
   claim any g in 0..now.size { now[g] <= quota.share }
 }
 
-proof fn deals_one(quota: Quota, before: [Int], left: Int, now: [Int], g: Int) {
-  require can_deal(quota, before, left, now), left >= 1
+proof fn one_is_shared_out(quota: Quota, before: [Int], left: Int, now: [Int], g: Int) {
+  require can_share_out(quota, before, left, now), left >= 1
   require 0 <= g < now.size, every count in now { now[g] <= count }
-  claim can_deal(quota, before, left - 1, now.with_item_at(g, now[g] + 1))
+  claim can_share_out(quota, before, left - 1, now.with_item_at(g, now[g] + 1))
   claim quota.has_room(before[g])
 }
 
-proof fn all_are_dealt(quota: Quota, start: [Int], before: [Int], now: [Int], groups: [Int]) {
-  require can_deal(quota, before, 0, now), start.size == now.size
+proof fn all_are_shared_out(quota: Quota, start: [Int], before: [Int], now: [Int], groups: [Int]) {
+  require can_share_out(quota, before, 0, now), start.size == now.size
   require every g, count in before { count == start[g] or count <= quota.share + 1 }
   require every g, count in now { count == start[g] + groups.count_of(g) }
   require every g in groups { 0 <= g < start.size }

@@ -65,7 +65,7 @@ test "a new group takes an item from each of the others, and no equals trade pla
   expect division.groups[2].items == division.moved
 }
 
-test "weightless items stay while an even share is possible, and the rest are dealt out" {
+test "weightless items stay while an even share is possible, and the rest are shared out" {
   items = [was_in(0, 9), was_in(1, 1), Item { weight: 0 }] + List.filled(4, was_in(0, 0))
   division = divide(items, 2, each(Method.all))
   expect division.group_of == [0, 1, 1, 0, 0, 0, 1] and division.moved == [6]

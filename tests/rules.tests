@@ -65,7 +65,7 @@ fn is_permitted(request: Request, groups: [List<Int>]) -> Bool {
     and (not request.equal_counts or spread(groups.map(group => group.size)) <= 1)
 }
 
-// Dealing each free item to the smallest group evens out the counts if anything can.
+// Giving each free item to the smallest group evens out the counts if anything can.
 fn can_be_met(request: Request) -> Bool {
   var groups = List.filled(request.group_count, List<Int>())
   for at, item in request.items {
@@ -496,7 +496,7 @@ test "an unpinned weightless item goes by weightless items, then load, then size
 }
 
 // Whether groups with these counts of weightless items could take `left` more, so that none which
-// is given one has two more than another. Dealing each to the smallest does that if anything can.
+// is given one has two more than another. Giving each to the smallest does that if anything can.
 fn can_share_evenly(take counts: List<Int>, take given: List<Int>, left: Int) -> Bool {
   for _ in 0..left {
     smallest = counts.find_min_by(count => count) else panic("there is a group")
@@ -507,7 +507,7 @@ fn can_share_evenly(take counts: List<Int>, take given: List<Int>, left: Int) ->
   given.all(g => counts.all(other => counts[g] <= other + 1))
 }
 
-test "a weightless item stays exactly if an even share is still possible, and the rest are dealt" (
+test "a weightless item stays exactly if an even share is still possible, and the rest are shared" (
   seed: u32,
   group_count: GroupCount,
 ) {

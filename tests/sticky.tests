@@ -64,7 +64,7 @@ test "a sticky item's negative last group is refused" {
   expect divide(items, 2, each(Method.all), each(false, true)) fails :negative_last_group(1)
 }
 
-test "sticky items only leave a crowded group for equal counts, and the last in the list go" {
+test "sticky items only leave a crowded group for equal counts, and of equal weights the last go" {
   (weight, method) = (each(0, 1), each(Method.all))
   items = List.filled(4, stuck_in(0, weight))
   expect divide(items, 2, method).moved == []
