@@ -1,4 +1,4 @@
-import random
+import ./fixtures { Shape, draw_layout }
 import ./layout { Placed }
 
 // Each group has one pinned item, and the free items are given heaviest first, with their groups.
@@ -30,13 +30,9 @@ test "small differences aren't lost among huge weights" {
 }
 
 test "each group keeps its count" (seed: u32) {
-  var rng = random.new(seed), layout = Layout.new(1 + rng.below(8))
-  range = each(1, 5, 1000, Int.max_value() / 60)
-  for item in 0..rng.below(60) {
-    placed = Placed { item, weight: rng.below(range), group: rng.below(layout.tallies.size) }
-    if rng.below(3) == 0 { layout.pin(placed) } else { layout.place(placed) }
-  }
-
+  weights_below = each(1, 5, 1000, Int.max_value() / 60)
+  var layout =
+    draw_layout(seed, Shape { most_groups: 8, most_items: 59, weights_below, pins_one_in: 3 })
   layout.sort_free()
   expect choose_groups(layout).sorted() == layout.free.map(placed => placed.group).sorted()
 }

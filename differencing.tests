@@ -1,6 +1,5 @@
 import random
-
-fn empty(group_count: Int) -> List<Tally> { List.filled(group_count, Tally {}) }
+import ./fixtures { empty }
 
 // Returns the loads that the method gives, lightest first.
 fn loads(weights: [Int], start: [Tally], equal_counts: Bool) -> List<Int> {

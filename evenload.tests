@@ -1,6 +1,4 @@
-fn weighing(weights: [Int]) -> List<Item> { weights.map(weight => Item { weight }) }
-
-fn loads(division: Division) -> List<Int> { division.groups.map(group => group.load) }
+import ./tests/helpers { loads, weighing }
 
 test "a division lists each group's items and load, and each item's group" {
   expect divide(weighing([2, 9, 4, 3]), 2, :greedy) == Division {

@@ -1,6 +1,5 @@
 import random
-
-fn empty(group_count: Int) -> List<Tally> { List.filled(group_count, Tally {}) }
+import ./fixtures { empty }
 
 test "each weight goes to the lightest group, or to the first of those that tie" {
   expect choose_groups([8, 7, 6, 5, 4], empty(2), false) == [0, 1, 1, 0, 0]

@@ -1,15 +1,9 @@
-import random
+import ./fixtures { Shape, draw_layout, layout_of }
 import ./layout { Placed }
 
 // Settles a layout that starts with these weights in these groups, and returns its loads.
 fn settled_loads(groups: [List<Int>], equal_counts: Bool) -> List<Int> {
-  var layout = Layout.new(groups.size)
-  for group, weights in groups {
-    for weight in weights {
-      layout.place(Placed { item: layout.free.size, weight, group })
-    }
-  }
-
+  var layout = layout_of(groups)
   settle(edit layout, equal_counts)
   layout.tallies.map(tally => tally.load)
 }
@@ -54,11 +48,7 @@ test "items that are far from where they belong get there in a few rounds" {
 }
 
 test "a deal that's no more even is turned down" (seed: u32) {
-  var rng = random.new(seed), layout = Layout.new(1 + rng.below(6))
-  for item in 0..rng.below(20) {
-    layout.place(Placed { item, weight: rng.below(100), group: rng.below(layout.tallies.size) })
-  }
-
+  var layout = draw_layout(seed, Shape { most_items: 19, weights_below: 100 })
   settle(edit layout, false)
   settled = copy layout
   try_deal(edit layout)

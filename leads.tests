@@ -1,5 +1,4 @@
-import random
-import ./layout { Placed }
+import ./fixtures { Shape, draw_layout }
 
 // Tries every move and swap from one group to another.
 fn best_gain(layout: Layout, giver: Int, taker: Int, equal_counts: Bool) -> Int {
@@ -19,15 +18,10 @@ fn best_gain(layout: Layout, giver: Int, taker: Int, equal_counts: Bool) -> Int 
 }
 
 test "each group's lead is the best of all its moves and swaps" (seed: u32) {
-  (range, equal_counts) = (each(5, 1000), each(false, true))
-  var rng = random.new(seed), layout = Layout.new(1 + rng.below(6))
+  (weights_below, equal_counts) = (each(5, 1000), each(false, true))
+  var layout =
+    draw_layout(seed, Shape { most_items: 29, weights_below, pins_one_in: 5, equal_counts })
   group_count = layout.tallies.size
-  for item in 0..rng.below(30) {
-    group = if equal_counts { item % group_count } else { rng.below(group_count) }
-    placed = Placed { item, weight: rng.below(range), group }
-    if rng.below(5) == 0 { layout.pin(placed) } else { layout.place(placed) }
-  }
-
   layout.sort_free()
   for giver, lead in find(layout, equal_counts) {
     gains = List.filled_by(group_count, taker => best_gain(layout, giver, taker, equal_counts))

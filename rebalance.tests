@@ -1,17 +1,10 @@
-import random
+import ./fixtures { Shape, draw_layout, layout_of }
 import ./improve
-import ./layout { Placed }
 
 // Narrows the gaps in a layout that starts with these weights in these groups, and returns each
 // group's weights, lightest first.
 fn narrowed(groups: [List<Int>], equal_counts: Bool) -> List<List<Int>> {
-  var layout = Layout.new(groups.size)
-  for group, weights in groups {
-    for weight in weights {
-      layout.place(Placed { item: layout.free.size, weight, group })
-    }
-  }
-
+  var layout = layout_of(groups)
   narrow_gaps(edit layout, equal_counts)
   members_by_group(layout).map(members => members.map(member => member.weight))
 }
@@ -46,25 +39,18 @@ test "items that are too heavy to move are swapped in bulk" {
     == [10_000_500, 10_000_500]
 }
 
-// Up to 40 items in up to 6 groups, of which some are pinned and some are far heavier than the
-// rest. Without equal counts, the later groups may be empty.
-fn draw_layout(seed: u32, range: Int, equal_counts: Bool) -> Layout {
-  var rng = random.new(seed), layout = Layout.new(2 + rng.below(5))
-  used_count = 1 + rng.below(layout.tallies.size)
-  for item in 0..rng.below(41) {
-    weight = rng.below(range) * if rng.below(8) == 0 { 20 } else { 1 }
-    group = if equal_counts { item % layout.tallies.size } else { rng.below(used_count) }
-    placed = Placed { item, weight, group }
-    if rng.below(5) == 0 { layout.pin(placed) } else { layout.place(placed) }
-  }
-
-  layout
-}
-
 // The final pass takes no care to move few items, so whatever is left for it can shuffle them all.
 test "no exchange is left for the final pass, whichever groups can't give or take" (seed: u32) {
   equal_counts = each(false, true)
-  var layout = draw_layout(seed, each(5, 1000), equal_counts)
+  var layout = draw_layout(seed, Shape {
+    fewest_groups: 2,
+    most_items: 40,
+    weights_below: each(5, 1000),
+    pins_one_in: 5,
+    equal_counts,
+    is_lopsided: true,
+  })
+
   narrow_gaps(edit layout, equal_counts)
 
   narrowed_tallies = copy layout.tallies

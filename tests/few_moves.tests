@@ -2,6 +2,7 @@
 
 import evenload { Item, Method, divide }
 import random
+import ./helpers { weighing }
 
 // A swap, or a move if nothing is taken in return.
 data Exchange { given: Int, taken: Int?, taker: Int }
@@ -66,8 +67,7 @@ test "about as few items move as in the model, however the weights are spread" {
       most / 5 + rng.below(most)
     })
 
-    items = weights.map(weight => Item { weight })
-    last = divide(items, group_count, method, equal_counts).group_of
+    last = divide(weighing(weights), group_count, method, equal_counts).group_of
     weights[0] = 20_000 + rng.below(100_000)
 
     next = List.filled_by(weights.size, at => Item { weight: weights[at], last_group: last[at] })

@@ -1,15 +1,12 @@
 // Worked examples of starting from the last division, by both methods.
 
-import evenload { Division, Item, Method, divide }
+import evenload { Item, Method, divide }
 import random
-
-fn was_in(last_group: Int, weight: Int) -> Item { Item { weight, last_group } }
-
-fn loads(division: Division) -> List<Int> { division.groups.map(group => group.load) }
+import ./helpers { loads, was_in, weighing }
 
 test "README.md's suite is divided evenly, and one more test moves two" {
   method = each(Method.all)
-  items = [80, 70, 60, 50].map(weight => Item { weight }) + [Item { weight: 40, pin: 0 }]
+  items = weighing([80, 70, 60, 50]) + [Item { weight: 40, pin: 0 }]
   first = divide(items, 2, method)
   expect first.group_of == [1, 1, 0, 0, 0] and first.gap == 0
 
@@ -35,7 +32,7 @@ test "a new item is placed around the others" {
 // No move or swap improves either method's first placement, so these are the loads it gives by
 // hand.
 test "new items are placed by the method that's asked for" {
-  items = [was_in(1, 20)] + [18, 18, 11, 5, 3].map(weight => Item { weight })
+  items = [was_in(1, 20)] + weighing([18, 18, 11, 5, 3])
   expect loads(divide(items, 2, :greedy)) == [39, 36]
   expect loads(divide(items, 2, :differencing)) == [37, 38]
 }
@@ -108,7 +105,7 @@ test "a negative last group is refused, after that item's pin and before the tot
 test "a new group is filled with few moves, though the heaviest group can give it nothing" {
   method = each(Method.all)
   weights = List.filled_by(399, at => (at + 1) * (at + 1)) + [4_000_000]
-  first = divide(weights.map(weight => Item { weight }), 8, method)
+  first = divide(weighing(weights), 8, method)
   second = divide(List.filled_by(400, at => was_in(first.group_of[at], weights[at])), 9, method)
   expect second.moved.size <= 120
   expect loads(second).max() == 4_000_000
@@ -121,7 +118,7 @@ test "one more long item among many short ones doesn't move most of them" {
     if at % 20 == 0 { 60_000 + rng.below(240_001) } else { 10 + rng.below(491) }
   })
 
-  first = divide(weights.map(weight => Item { weight }), 8, method, equal_counts)
+  first = divide(weighing(weights), 8, method, equal_counts)
   items = List.filled_by(400, at => was_in(first.group_of[at], weights[at]))
   second = divide(items + [Item { weight: 120_000 }], 8, method, equal_counts)
   expect second.moved.size <= if equal_counts { 250 } else { 130 }

@@ -1,12 +1,7 @@
 // Worked examples of sticky items, by both methods.
 
-import evenload { Division, Item, Method, divide }
-
-fn was_in(last_group: Int, weight: Int) -> Item { Item { weight, last_group } }
-
-fn stuck_in(last_group: Int, weight: Int) -> Item { Item { weight, last_group, sticky: true } }
-
-fn loads(division: Division) -> List<Int> { division.groups.map(group => group.load) }
+import evenload { Item, Method, divide }
+import ./helpers { loads, stuck_in, was_in }
 
 test "sticky items stay, though a swap would close the gap" {
   (method, equal_counts) = (each(Method.all), each(false, true))
