@@ -9,6 +9,37 @@ pub type GroupCount = Int where 1 <= it <= 6
 // Trying every swap takes the cube of this size. test/large.stet checks longer lists.
 pub type DrawnItems = List<(u16, u8?)> where it.size <= 100
 
+// Returns every list of four items that can be made from these, with repeats.
+pub fn every_four_of(choices: [Item]) -> List<List<Item>> {
+  n = choices.size
+  List.filled_by(n.pow(4), code => List.filled_by(4, digit => choices[code / n.pow(digit) % n]))
+}
+
+fn rare_pin(group_count: Int, edit rng: random.Rng) -> Int? {
+  if rng.below(8) == 0 { rng.below(group_count) } else { none }
+}
+
+// DrawnItems tend to be short and half pinned. These are up to 24 items, with few pins.
+pub fn with_few_pins(seed: u32, least: Int, range: Int, group_count: Int) -> List<Item> {
+  var rng = random.new(seed)
+  List.filled_by(rng.below(25), _ => Item {
+    weight: least + rng.below(range),
+    pin: rare_pin(group_count, edit rng),
+  })
+}
+
+// Up to 12 items, whose weights add up to the largest Int.
+pub fn with_the_largest_total(seed: u32, group_count: Int) -> List<Item> {
+  var rng = random.new(seed), left = Int.max_value(), items = List<Item>()
+  for _ in 0..rng.below(12) {
+    weight = rng.below(left / 2 + 1)
+    items.push(Item { weight, pin: rare_pin(group_count, edit rng) })
+    left -= weight
+  }
+
+  items + [Item { weight: left }]
+}
+
 // Up to 24 items, whose last groups are spread out or crowded together. Some items are new, and
 // some were in a group that's gone.
 fn with_last_groups(seed: u32, range: Int, group_count: Int) -> List<Item> {
@@ -16,7 +47,7 @@ fn with_last_groups(seed: u32, range: Int, group_count: Int) -> List<Item> {
   last_count = 1 + rng.below(group_count + 2)
   List.filled_by(rng.below(25), _ => Item {
     weight: rng.below(range),
-    pin: if rng.below(8) == 0 { rng.below(group_count) } else { none },
+    pin: rare_pin(group_count, edit rng),
     last_group: if rng.below(6) == 0 { none } else { rng.below(last_count) },
   })
 }
@@ -51,7 +82,7 @@ pub fn crowded_request(seed: u32, range: Int, group_count: Int, method: Method) 
   var rng = random.new(seed)
   items = List.filled_by(rng.below(25), _ => Item {
     weight: rng.below(range) >> rng.below(4),
-    pin: if rng.below(8) == 0 { rng.below(group_count) } else { none },
+    pin: rare_pin(group_count, edit rng),
     last_group: rng.below(1 + rng.below(group_count)),
     sticky: true,
   })

@@ -5,7 +5,7 @@ import evenload { Division, Item, Method, divide }
 import random
 import ./generators {
   DrawnItems, GroupCount, crowded_request, each_request_with_last_groups, each_sticky_request,
-  with_many_weightless,
+  every_four_of, with_few_pins, with_many_weightless, with_the_largest_total,
 }
 import ./model {
   Request, after_move, answer, can_be_met, can_share_evenly, expect_rules_hold, has_no_home,
@@ -22,16 +22,10 @@ test "the rules hold for any request" (drawn: DrawnItems, group_count: GroupCoun
   })
 }
 
-// Generated lists tend to be short and half pinned. These have up to 24 items and few pins, with
-// weights that often tie, that seldom do, or that are all alike.
+// The weights often tie, seldom do, or are all alike.
 test "the rules hold for requests with many free items" (seed: u32, group_count: GroupCount) {
-  var rng = random.new(seed)
   (least, range) = each((0, 4), (0, 1000), (1000, 100))
-  items = List.filled_by(rng.below(25), _ => Item {
-    weight: least + rng.below(range),
-    pin: if rng.below(8) == 0 { rng.below(group_count) } else { none },
-  })
-
+  items = with_few_pins(seed, least, range, group_count)
   expect_rules_hold(Request {
     items,
     group_count,
@@ -50,9 +44,7 @@ test "the rules hold for every request of four small items in up to three groups
     for pin in 0..min(group_count, 2) { choices.push(Item { weight, pin }) }
   }
 
-  n = choices.size
-  for code in 0..n.pow(4) {
-    items = List.filled_by(4, digit => choices[code / n.pow(digit) % n])
+  for items in every_four_of(choices) {
     expect_rules_hold(Request { items, group_count, method, equal_counts })
   }
 }
@@ -61,14 +53,7 @@ test "the rules hold when the weights add up to the largest Int" (
   seed: u32,
   group_count: GroupCount,
 ) {
-  var rng = random.new(seed), left = Int.max_value(), items = List<Item>()
-  for _ in 0..rng.below(12) {
-    weight = rng.below(left / 2 + 1)
-    items.push(Item { weight, pin: if rng.below(8) == 0 { rng.below(group_count) } else { none } })
-    left -= weight
-  }
-
-  items.push(Item { weight: left })
+  items = with_the_largest_total(seed, group_count)
   expect_rules_hold(Request {
     items,
     group_count,
@@ -102,9 +87,7 @@ test "the rules hold for every request of four small items with last groups" {
   (group_count, method, equal_counts) = (each(2, 3), each(Method.all), each(false, true))
   choices =
     [0, 1, 3].flat_map(weight => List.filled_by(3, last_group => Item { weight, last_group }))
-  n = choices.size
-  for code in 0..n.pow(4) {
-    items = List.filled_by(4, digit => choices[code / n.pow(digit) % n])
+  for items in every_four_of(choices) {
     expect_rules_hold(Request { items, group_count, method, equal_counts })
   }
 }
@@ -135,9 +118,7 @@ test "the rules hold for every request of four small items that may be sticky" {
     List.filled_by(4, k => Item { weight, last_group: k % 2, sticky: k >= 2 })
   })
 
-  n = choices.size
-  for code in 0..n.pow(4) {
-    items = List.filled_by(4, digit => choices[code / n.pow(digit) % n])
+  for items in every_four_of(choices) {
     expect_rules_hold(Request { items, group_count, method, equal_counts })
   }
 }
