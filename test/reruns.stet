@@ -109,16 +109,28 @@ fn gap_as_percent_of_share(division: Division) -> F64 {
   100.0 * F64(division.gap) / share
 }
 
-fn measure(change: Change, options: Options, suite_count: Int) {
-  reruns = List.filled_by(suite_count, seed => rerun(seed, change, options))
-  moved = reruns.map(division => division.moved.size).sorted()[suite_count / 2]
-  gap = reruns.map(gap_as_percent_of_share).sorted_by(percent => percent)[suite_count / 2]
+fn median(figures: [F64]) -> F64 { figures.sorted_by(figure => figure)[figures.size / 2] }
+
+// The tests that moved, and the gap as a percentage of an even share.
+data Medians { moved: F64, gap: F64 }
+
+// Prints a line for the runs after one kind of change, ending in `remark`, and returns its medians.
+fn report(change: Change, options: Options, reruns: [Division], remark: Str = "") -> Medians {
+  moved = median(reruns.map(division => F64(division.moved.size)))
+  gap = median(reruns.map(gap_as_percent_of_share))
   counts = if options.equal_counts { "equal" } else { "any" }
   marks = if options.has_sticky { ", {sticky_count} sticky" } else { "" }
-  label = "{change}, {options.method}, {counts} counts{marks}:"
-  Console.print("{label.pad_end(58)}{moved} moved, gap {gap.to_fixed(4)}%")
-  if moved > change.most_moved { panic("too many tests moved") }
-  if gap >= 0.1 { panic("the gap is too large") }
+  label =
+    "{options.suite} on {options.machines}, {change}, {options.method}, {counts} counts{marks}:"
+  Console.print("{label.pad_end(78)}{moved} moved, gap {gap.to_fixed(4)}%{remark}")
+  Medians { moved, gap }
+}
+
+fn measure(change: Change, options: Options, suite_count: Int) {
+  medians =
+    report(change, options, List.filled_by(suite_count, seed => rerun(seed, change, options)))
+  if medians.moved > F64(change.most_moved) { panic("too many tests moved") }
+  if medians.gap >= 0.1 { panic("the gap is too large") }
 }
 
 fn heaviest_load(division: Division) -> Int {
@@ -136,26 +148,23 @@ fn percent_over_fresh_start(seed: Int, change: Change, options: Options) -> F64 
 // These suites can leave a large gap however they're divided, so they're held to a fresh start.
 fn measure_uneven(change: Change, options: Options, most_moved: Int, suite_count: Int) {
   reruns = List.filled_by(suite_count, seed => rerun(seed, change, options))
-  moved = reruns.map(division => division.moved.size).sorted()[suite_count / 2]
-  percents = List.filled_by(suite_count, seed => percent_over_fresh_start(seed, change, options))
-  over = percents.sorted_by(percent => percent)[suite_count / 2]
-  counts = if options.equal_counts { "equal" } else { "any" }
-  label = "{options.suite} on {options.machines}, {change}, {options.method}, {counts} counts:"
-  Console.print("{label.pad_end(74)}{moved} moved, {over.to_fixed(2)}% over a fresh start")
-  if moved > most_moved { panic("too many tests moved") }
+  over =
+    median(List.filled_by(suite_count, seed => percent_over_fresh_start(seed, change, options)))
+  medians = report(change, options, reruns, ", {over.to_fixed(2)}% over a fresh start")
+  if medians.moved > F64(most_moved) { panic("too many tests moved") }
   if over > 2.0 { panic("the heaviest load is too far over a fresh start's") }
 }
 
 // With every test sticky, equal counts can only give a new machine its share by overruling marks.
 fn measure_crowded(method: Method, suite_count: Int) {
+  options = Options { method, equal_counts: true }
   reruns = List.filled_by(suite_count, seed => {
-    (items, machines) = changed_suite(seed, :machine_added, Options { method, equal_counts: true })
+    (items, machines) = changed_suite(seed, :machine_added, options)
     divide(items.map(item => Item { ..item, sticky: true }), machines, method, equal_counts: true)
   })
 
-  gap = reruns.map(gap_as_percent_of_share).sorted_by(percent => percent)[suite_count / 2]
-  Console.print("all sticky, machine_added, {method}, equal counts: gap {gap.to_fixed(4)}%")
-  if gap >= 2.0 { panic("the gap is too large") }
+  medians = report(:machine_added, options, reruns, ", with every test sticky")
+  if medians.gap >= 2.0 { panic("the gap is too large") }
   if reruns.any(division => division.moved.size != suite_size / (machine_count + 1)) {
     panic("more sticky tests moved than the new machine needs")
   }
