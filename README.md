@@ -1,14 +1,27 @@
 # evenload
-Divides weighted items among a fixed number of groups so that their loads come out even, as when a test runner wants eight machines to finish together. Items can be pinned to a group, the groups can be held to equal head counts, and a new division can start from the last one, so that few items move, and sticky ones stay.
+This package divides weighted items among a fixed number of groups so that their loads come out even, as when a test runner wants eight machines to finish together. You can pin an item to a group, or ask for equal head counts. A new division can start from the last one, so that few items move.
 
 Add it to a Stet program with `stet add DIR you/evenload`, where DIR is this folder.
 
+## Divide a suite, and then divide it again
+This program shares five tests between two machines. Then it adds a test, and gives each of the others the group that it had last time.
+
 ```stet
-import you/evenload { Item, divide }
+import you/evenload { Division, Item, divide }
+
+const names: List<Text> = ["login", "search", "upload", "billing", "render", "export"]
+
+fn show(title: Str, plan: Division) {
+  moved = plan.moved.map(at => names[at]).join(", ")
+  Console.print("{title}: gap {plan.gap} s, moved [{moved}]")
+  for machine, group in plan.groups {
+    tests = group.items.map(at => names[at]).join(", ")
+    Console.print("  machine {machine}, {group.load} s: {tests}")
+  }
+}
 
 fn main() {
-  names = ["login", "search", "upload", "billing", "render"]
-  items = [
+  var items: List<Item> = [
     Item { weight: 80 },
     Item { weight: 70 },
     Item { weight: 60 },
@@ -16,32 +29,58 @@ fn main() {
     Item { weight: 40, pin: 0 },  // This one has to be in group 0.
   ]
 
-  plan = divide(items, 2)
-  for group in plan.groups {
-    Console.print("{group.load} s: {group.items.map(at => names[at]).join(", ")}")
-  }
+  first = divide(items, 2)
+  show("First run", first)
 
-  Console.print("gap: {plan.gap} s")
+  // Each test starts where it was. The new one has no last group.
+  for at, group in first.group_of { items[at].last_group = group }
+  items.push(Item { weight: 30 })
+  show("Second run", divide(items, 2))
+
+  // A test that's costly to move can be made to stay in its last group.
+  items[1].sticky = true
+  show("Second run, with search sticky", divide(items, 2))
 }
 ```
 ```text
-150 s: upload, billing, render
-150 s: login, search
-gap: 0 s
+First run: gap 0 s, moved []
+  machine 0, 150 s: upload, billing, render
+  machine 1, 150 s: login, search
+Second run: gap 10 s, moved [search, billing]
+  machine 0, 170 s: search, upload, render
+  machine 1, 160 s: login, billing, export
+Second run, with search sticky: gap 10 s, moved [login, upload]
+  machine 0, 170 s: login, billing, render
+  machine 1, 160 s: search, upload, export
 ```
 
-demo/main.stet is a longer example, with 300 tests on eight machines, and a second run that starts from the first.
+The gap is the heaviest load minus the lightest. It's usually near the smallest possible, but isn't always the smallest. demo/main.stet is a longer example, with 300 tests on eight machines.
+
+## What's proved, and what's only tested
+These promises are proved for both methods, and for any last groups and sticky marks. An item is *held* if it's pinned, or if it's sticky and in its last group. Any other item is *free*.
+
+- Every call comes to an end, and none panics or overflows.
+- Each item is in exactly one group, and every pinned item is in its own.
+- With equal counts, the groups' sizes differ by at most one.
+- No two groups could be brought closer together by moving one free item between them or swapping two. With equal counts, only moves to a group with fewer items are permitted.
+- An unpinned sticky item stays in its last group, unless that group is gone or equal counts leave no room for it.
+- The loads, the gap and the list of moved items are the true ones.
+- If you hand a division back as the last groups, and change nothing else, you get that division again.
+
+It's only tested that the gap is small, that few items move when some have to, and that the answer comes quickly. Hundreds of items take about a millisecond at most, but [some large requests take minutes](#speed).
+
+The rest of this page is for reference, and [the proofs in full](#the-proofs-in-full) are near its end.
 
 ## The call
-`divide(items, group_count, method: :differencing, equal_counts: false)`. The last two can be left out. Weights are whole numbers, zero or more, and items and groups are numbered from 0.
+The call is `divide(items, group_count, method: :differencing, equal_counts: false)`, and you can leave out the last two. Weights are whole numbers, zero or more, and items and groups are numbered from 0.
 
 | Option | What it does |
 |-|-|
-| `method: :differencing` | Karmarkar-Karp. It keeps merging the two most uneven partial groupings, so that heavy sides meet light ones. |
-| `method: :greedy` | Puts each item in the lightest group so far, heaviest item first. |
-| `equal_counts: true` | Keeps the groups' sizes within one of each other, even if that leaves a larger gap. Pinned items count. |
+| `method: :differencing` | This is Karmarkar-Karp. It keeps merging the two most uneven partial groupings, so that heavy sides meet light ones. |
+| `method: :greedy` | It puts each item in the lightest group so far, heaviest item first. |
+| `equal_counts: true` | It keeps the groups' sizes within one of each other, even if that leaves a larger gap. Pinned items count. |
 
-Either method is followed by moves and swaps, until none brings any two groups closer together. That's usually near the best division, but isn't always the best, and neither method always wins. If the last bit matters, try both. The same request always gives the same division.
+Either method is followed by moves and swaps, until none brings any two groups closer together. Neither method always wins, so if the last bit matters, try both. The same request always gives the same division.
 
 | The result has | Which is |
 |-|-|
@@ -51,23 +90,13 @@ Either method is followed by moves and swaps, until none brings any two groups c
 | `excess` | The heaviest load minus an even share, rounded up. No division could lighten the heaviest group by more. |
 | `moved` | The positions, in rising order, of the items that have a last group and are now in another. |
 
-It fails with a `Problem`, which prints as a sentence: `:no_groups`, `:too_many_groups`, `:negative_weight(item)`, `:pin_out_of_range(item)`, `:negative_last_group(item)`, `:total_too_large` (for an Int), or `:pins_prevent_equal_counts`.
+The call fails with a `Problem`, which prints as a sentence: `:no_groups`, `:too_many_groups`, `:negative_weight(item)`, `:pin_out_of_range(item)`, `:negative_last_group(item)`, `:total_too_large` (for an Int), or `:pins_prevent_equal_counts`. There are too many groups when their count is both over 1,000,000 and over the number of items. That limit is fixed.
 
-There are too many groups when their count is both over 1,000,000 and over the number of items. That limit is fixed.
-
-## Starting from the last division
-Give each item the group that it was in last time, and usually most will stay there. An item without a `last_group` is new.
-
-```stet
-var next = List.filled_by(items.size, at => Item { ..items[at], last_group: plan.group_of[at] })
-next.push(Item { weight: 30 })
-second = divide(next, 2)  // second.moved lists the items that changed group.
-```
-
-By either method, with or without equal counts:
+## Last groups
+Usually most items stay in their last groups, and an item without one is new. These rules hold for either method, with or without equal counts:
 - A last group is only a preference. Every other promise still holds, and the item can be moved or swapped unless it's pinned or sticky.
 - If every item has a last group, and leaving them all there keeps those promises, nothing moves.
-- A pin wins over a last group. If they differ, the item is listed as moved.
+- A pin wins over a last group, sticky or not. If they differ, the item is listed as moved.
 - A last group of `group_count` or more is gone. Its items are placed as new ones are, and listed as moved. New items are placed by your method, around those that have a place.
 - Last groups never prevent equal counts. A group that's too full gives items up.
 - An item never makes way for its equal. If an unpinned item left a group, no unpinned item of the same weight came into it.
@@ -100,24 +129,17 @@ Few items move, though not always the fewest possible. test/reruns.stet draws 10
 With only a few items to a group, even a small change can move most of them. So can a large request whose swaps are slow to settle, as with the pins under Speed, since its items may then be dealt afresh.
 
 ## Sticky items
-If an item is costly to move, but you don't care which group it gets, mark it as `sticky`. It's placed like any other the first time, and then stays in the last group that you give it.
-
-```stet
-Item { weight: 80, last_group: 1, sticky: true }
-```
-
-By either method, with or without equal counts:
+If an item is costly to move, but you don't care which group it gets, mark it as `sticky`. It's placed like any other the first time, and then stays in the last group that you give it. These rules hold for either method, with or without equal counts:
 - A sticky item stays in its last group, even if moving or swapping it would bring two groups closer. Those moves and swaps aren't permitted. The other items are divided around it, as they are around a pinned one.
 - The mark changes nothing on an item that has no last group, or whose last group is gone. Those are placed, moved and swapped like any new item.
-- A pin wins over a last group, sticky or not.
 
 **Equal counts come before the mark,** since last groups never prevent them. A group that's too full gives up its other unpinned items first. If there's still no room for all of the sticky ones, as few leave as the counts need, and they're listed as moved. The weights decide which, so that the loads come out even, though **it isn't always the best choice.** Among equal weights in one group, the last in your list go. With all 400 tests sticky, a ninth machine takes 44 of them, and leaves a median gap of 0.2% of an even share.
 
 **The mark can leave a larger gap.** Sticky weights of 8 and 7 in one group, with 2 and 1 in the other, keep their gap of 12, though without the marks it would be 0. A few marks among many items cost little. With 20 of the 400 tests marked, the median gaps in the table above stay under 0.004%.
 
 ## Items that weigh nothing
-A weight of 0 can stand for one that you don't know yet. Without equal counts, by either method:
-- The other items are divided exactly as if the unpinned weightless ones weren't in the list.
+A weight of 0 can stand for one that you don't know yet. Without equal counts, these rules hold for either method:
+- The items that have a weight or a pin are divided exactly as if the unpinned weightless ones weren't in the list.
 - Then, going down your list, each unpinned weightless item stays in its last group if an even share is still possible with it there. That means that no group with an unpinned weightless item ends up with two more weightless items than another.
 - Each of the rest, in the order of your list, goes to the group that has the fewest weightless items so far. Those that are pinned or that stayed count, wherever they are in the list.
 - If groups tie, it goes to the lightest of them, by the loads in the result. If they still tie, it goes to the one with the fewest items so far, and then to the lowest numbered.
@@ -126,10 +148,10 @@ So weights of 5, 4 and 3 with thirty zeros give three groups of 11 items. **Even
 
 A sticky weightless item counts as pinned in all of this, if it has a last group that isn't gone.
 
-With equal counts this rule doesn't apply, and weightless items are divided along with the others.
+With equal counts this rule doesn't apply, and weightless items are divided along with the others. They can then all end up in the heaviest group.
 
 ## Speed
-Hundreds of items take about a millisecond at most. A million take up to about a second in 8 groups, and up to about half a minute in 300,000, on the inputs in test/large.stet.
+A million items take up to about a second in 8 groups, and up to about half a minute in 300,000, on the inputs in test/large.stet.
 
 With last groups, a million items in 8 groups take up to about 3 seconds, even if all were last in one, or all are sticky and equal counts make some leave.
 
@@ -141,29 +163,20 @@ These inputs are known to be slower:
 
 Memory grows with the items plus the groups, empty ones included.
 
-## What's proved
-The exact words are the claims on `divide`, the four public lemmas that follow it in evenload.stet, and promises.stet. They cover both methods, and any last groups and sticky marks, and none rests on a last check of the answer.
-
-An item is *held* if it's pinned, or if it's sticky and in its last group. Any other item is *free*.
-
-**Every call** comes to an end, and none panics or overflows, even if the weights add up to the largest Int.
+## The proofs in full
+The exact words are the claims on `divide` in evenload.stet, the four public lemmas in lemmas.stet, and their terms in promises.stet. None rests on a last check of the answer. They prove the promises near the top of this page, even if the weights add up to the largest Int, and these as well.
 
 **A request is refused** exactly when it has no groups, too many groups, a negative weight, a pin out of range, a negative last group or too large a total, or asks for equal counts when no way of dividing the items has them and keeps the pins. The `Problem` is one that the request really has. If it has several, it's the first in the order that NOTES.md gives.
 
 **In every division that's returned:**
-- There are as many groups as you asked for, and each item is in exactly one. Each group lists its items in rising order.
-- Every pinned item is in its group.
-- Every unpinned sticky item is in its last group, unless that group is gone, or the counts couldn't be equal with it there and the held items where they are.
+- There are as many groups as you asked for, and each lists its items in rising order.
+- An unpinned sticky item only leaves a group that's still there if the counts couldn't be equal with it there and the held items where they are.
 - With equal counts, no other division that has them and keeps the pins would leave more of those sticky items in their last groups.
-- With equal counts, the groups' sizes differ by at most one.
 - Without equal counts, a group with a free weightless item never has two more weightless items than another group.
-- No two groups, including the heaviest and the lightest, could be brought closer together by moving one free item between them or swapping two. With equal counts, only moves to a group with fewer items are permitted.
-- Each load is the sum of its items' weights. `gap` is the heaviest load minus the lightest, and `excess` is the heaviest minus an even share, rounded up.
-- No other division could lighten the heaviest group by more than `excess`, even one that ignored pins and counts.
-- `moved` lists exactly the items that have a last group and aren't in it, in rising order.
+- `gap`, `excess` and `moved` are as the table above says. The limit that `excess` sets holds even for a division that ignores pins and counts.
 - If an unpinned item left a group, no unpinned item of the same weight came into it.
 
-**Nothing moves** if every item has a last group, and leaving them all there keeps the promises above. So if you hand a division back as the last groups, and change nothing else, the request succeeds and you get that division again.
+**Nothing moves** if every item has a last group, and leaving them all there keeps the promises.
 
 **Without equal counts, adding free weightless items** anywhere in your list moves no item that weighs something. It can move other free weightless items, even out of their last groups. Adding a held one can move items that weigh something too.
 
@@ -175,7 +188,7 @@ An item is *held* if it's pinned, or if it's sticky and in its last group. Any o
 - It's proved that the method you asked for is called, and that `:greedy` never calls differencing. Which groups a method chooses isn't proved, beyond the rules above.
 - They allow any division that no single move or swap improves, even if another has a much smaller gap.
 
-**Only tested:**
+**These are only tested:**
 - That the two methods follow their descriptions. Each is compared with a plain version, with and without pins and equal counts.
 - That `divide` hands the method its items heaviest first and starts from its answer, and that the defaults are differencing and any counts. evenload.tests has worked examples that tell these apart.
 - How few items move when some have to, and how small the gap is then. The proofs would allow nearly all of them to move.
@@ -185,4 +198,14 @@ An item is *held* if it's pinned, or if it's sticky and in its last group. Any o
 - That pins with evenly spaced weights take seconds.
 - The sentence that a `Problem` prints as.
 
-Beside the proofs, tests/rules.tests checks whole divisions by trying every move and swap, and test/large.stet checks the rules on 100,000 items. With last groups and sticky items, it checks them on 20,000 and on a million. tests/few_moves.tests compares the number of moves with a model that always makes the exchange that helps most.
+## Working on the package
+Start with `divide` in evenload.stet. Each file begins by saying what it's for, and proofs/ has the steps that only the prover needs.
+
+| Where | What's there | How to run it |
+|-|-|-|
+| The .tests files at the top | Each tests the module of the same name, and can see its private functions. fixtures.tests has what they share. | `stet test` |
+| tests/ | These use only what a caller can see. rules.tests checks whole divisions by trying every move and swap, and few_moves.tests compares the number of moves with a model's. | `stet test` |
+| test/ | These are scripts, each with a `main`, that measure times and moves. large.stet checks the rules on up to a million items. | `stet test --scripts` |
+| slow/ | This script takes over a minute, so run it by hand. | `stet build slow/many_rounds.stet` |
+
+The spec functions and the tests' slow models look like copies of the code that they check. Keep them apart from that code, since a slip would otherwise change both.
