@@ -69,7 +69,7 @@ These promises are proved for both methods, and for any last groups and sticky m
 
 It's only tested that the gap is small, that few items move when some have to, and that the answer comes quickly. Hundreds of items take about a millisecond at most, but [some large requests take minutes](#speed).
 
-The rest of this page is for reference, and [the proofs in full](#the-proofs-in-full) are near its end.
+The rest of this page is for reference, with [the proofs in full](#the-proofs-in-full) near its end.
 
 ## The call
 The call is `divide(items, group_count, method: :differencing, equal_counts: false)`, and you can leave out the last two. Weights are whole numbers, zero or more, and items and groups are numbered from 0.
@@ -94,17 +94,15 @@ The call fails with a `Problem`, which prints as a sentence: `:no_groups`, `:too
 
 ## Last groups
 Usually most items stay in their last groups, and an item without one is new. These rules hold for either method, with or without equal counts:
-- A last group is only a preference. Every other promise still holds, and the item can be moved or swapped unless it's pinned or sticky.
-- If every item has a last group, and leaving them all there keeps those promises, nothing moves.
+- A last group is only a preference, and the item can be moved or swapped unless it's pinned or sticky.
 - A pin wins over a last group, sticky or not. If they differ, the item is listed as moved.
 - A last group of `group_count` or more is gone. Its items are placed as new ones are, and listed as moved. New items are placed by your method, around those that have a place.
 - Last groups never prevent equal counts. A group that's too full gives items up.
-- An item never makes way for its equal. If an unpinned item left a group, no unpinned item of the same weight came into it.
 - A negative last group is refused, even on a pinned item.
 
 **The price is that the gap can be larger than a fresh start would give,** and it stays so for as long as no single move or swap helps. Weights of 9 and 9 in one group, with 7, 7, 4 and 4 in the other, keep their gap of 4, though a fresh start gives 0. If the gap matters more than the moves, leave the last groups out.
 
-Few items move, though not always the fewest possible. test/reruns.stet draws 101 suites of 400 tests, timed like the demo's but unpinned, and divides each among eight machines. These are the medians for the run after a change, by whichever method did worse. The gap is given as a part of an even share.
+Few items move, though not always the fewest possible. test/reruns.stet draws 101 suites of 400 tests, timed like the demo's but unpinned, and divides each among eight machines. These are the medians for the run after a change, by whichever method did worse, with the gap as a part of an even share.
 
 | The change | Tests moved | Gap | Tests moved, with equal counts | Gap |
 |-|-:|-:|-:|-:|
@@ -129,11 +127,11 @@ Few items move, though not always the fewest possible. test/reruns.stet draws 10
 With only a few items to a group, even a small change can move most of them. So can a large request whose swaps are slow to settle, as with the pins under Speed, since its items may then be dealt afresh.
 
 ## Sticky items
-If an item is costly to move, but you don't care which group it gets, mark it as `sticky`. It's placed like any other the first time, and then stays in the last group that you give it. These rules hold for either method, with or without equal counts:
-- A sticky item stays in its last group, even if moving or swapping it would bring two groups closer. Those moves and swaps aren't permitted. The other items are divided around it, as they are around a pinned one.
+If an item is costly to move, but you don't care which group it gets, mark it as `sticky`. These rules hold for either method, with or without equal counts:
+- A sticky item stays in its last group, even if moving or swapping it would bring two groups closer. The other items are divided around it, as they are around a pinned one.
 - The mark changes nothing on an item that has no last group, or whose last group is gone. Those are placed, moved and swapped like any new item.
 
-**Equal counts come before the mark,** since last groups never prevent them. A group that's too full gives up its other unpinned items first. If there's still no room for all of the sticky ones, as few leave as the counts need, and they're listed as moved. The weights decide which, so that the loads come out even, though **it isn't always the best choice.** Among equal weights in one group, the last in your list go. With all 400 tests sticky, a ninth machine takes 44 of them, and leaves a median gap of 0.2% of an even share.
+**Equal counts come before the mark.** A group that's too full gives up its other unpinned items first. If there's still no room for all of the sticky ones, as few leave as the counts need, and they're listed as moved. The weights decide which, so that the loads come out even, though **it isn't always the best choice.** Among equal weights in one group, the last in your list go. With all 400 tests sticky, a ninth machine takes 44 of them, and leaves a median gap of 0.2% of an even share.
 
 **The mark can leave a larger gap.** Sticky weights of 8 and 7 in one group, with 2 and 1 in the other, keep their gap of 12, though without the marks it would be 0. A few marks among many items cost little. With 20 of the 400 tests marked, the median gaps in the table above stay under 0.004%.
 
@@ -166,7 +164,7 @@ Memory grows with the items plus the groups, empty ones included.
 ## The proofs in full
 The exact words are the claims on `divide` in evenload.stet, the four public lemmas in lemmas.stet, and their terms in promises.stet. None rests on a last check of the answer. They prove the promises near the top of this page, even if the weights add up to the largest Int, and these as well.
 
-**A request is refused** exactly when it has no groups, too many groups, a negative weight, a pin out of range, a negative last group or too large a total, or asks for equal counts when no way of dividing the items has them and keeps the pins. The `Problem` is one that the request really has. If it has several, it's the first in the order that NOTES.md gives.
+**A request is refused** exactly when it has one of the problems listed under [The call](#the-call), and you're told the first in the order that NOTES.md gives. Pins only prevent equal counts if no way of dividing the items has both.
 
 **In every division that's returned:**
 - There are as many groups as you asked for, and each lists its items in rising order.
@@ -174,7 +172,7 @@ The exact words are the claims on `divide` in evenload.stet, the four public lem
 - With equal counts, no other division that has them and keeps the pins would leave more of those sticky items in their last groups.
 - Without equal counts, a group with a free weightless item never has two more weightless items than another group.
 - `gap`, `excess` and `moved` are as the table above says. The limit that `excess` sets holds even for a division that ignores pins and counts.
-- If an unpinned item left a group, no unpinned item of the same weight came into it.
+- An item never makes way for its equal. If an unpinned item left a group, no unpinned item of the same weight came into it.
 
 **Nothing moves** if every item has a last group, and leaving them all there keeps the promises.
 
@@ -190,7 +188,7 @@ The exact words are the claims on `divide` in evenload.stet, the four public lem
 
 **These are only tested:**
 - That the two methods follow their descriptions. Each is compared with a plain version, with and without pins and equal counts.
-- That `divide` hands the method its items heaviest first and starts from its answer, and that the defaults are differencing and any counts. evenload.tests has worked examples that tell these apart.
+- That `divide` hands the method its items heaviest first and starts from its answer, and that the defaults are differencing and any counts.
 - How few items move when some have to, and how small the gap is then. The proofs would allow nearly all of them to move.
 - That new items are placed around those that stay, and that an item whose group is gone is placed as a new one.
 - Which sticky items leave when equal counts have no room for all: that the loads come out nearly even, and that the last of equal ones go.
@@ -198,14 +196,5 @@ The exact words are the claims on `divide` in evenload.stet, the four public lem
 - That pins with evenly spaced weights take seconds.
 - The sentence that a `Problem` prints as.
 
-## Working on the package
-Start with `divide` in evenload.stet. Each file begins by saying what it's for, and proofs/ has the steps that only the prover needs.
-
-| Where | What's there | How to run it |
-|-|-|-|
-| The .tests files at the top | Each tests the module of the same name, and can see its private functions. fixtures.tests has what they share. | `stet test` |
-| tests/ | These use only what a caller can see. rules.tests checks whole divisions by trying every move and swap, and few_moves.tests compares the number of moves with a model's. | `stet test` |
-| test/ | These are scripts, each with a `main`, that measure times and moves. large.stet checks the rules on up to a million items. | `stet test --scripts` |
-| slow/ | This script takes over a minute, so run it by hand. | `stet build slow/many_rounds.stet` |
-
-The spec functions and the tests' slow models look like copies of the code that they check. Keep them apart from that code, since a slip would otherwise change both.
+## The tests
+`stet test` runs the .tests files, including those in tests/, which check whole divisions against slow models. test/ has scripts that measure times and moves on large requests, and they only run with `--scripts`. AGENTS.md says more.
