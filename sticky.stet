@@ -18,6 +18,7 @@ fn with_sticky_pinned(items: [Item], group_count: Int, equal_counts: Bool) -> Li
     unmet_homes_are_full(result, sticky_homes(items, group_count), group_count)
   }
 
+  // This is why `idle_marks_change_nothing` holds: the pins don't depend on any other mark.
   claim if succeeds and equal_counts {
     homes_with_room(
       without_marks(items),
@@ -59,6 +60,7 @@ fn homes_with_room(items: [Item], homes: [Int?], group_count: Int) -> List<Int?>
 
   claim differencing.choose_groups never called
   claim never panics
+  claim terminates
 
   var layout = Layout.new(group_count)
   free = place_pinned(edit layout, items)
