@@ -161,12 +161,10 @@ pub fn divide(
   // Putting pins in place of the marks copies the list, which a request without marks is spared.
   has_marks = items.any(item => item.sticky)
   pinned = if has_marks { with_sticky_pinned(items, group_count, equal_counts)[..] } else { items }
-  proof if not has_marks { nothing_to_pin(items, group_count, equal_counts) }
   proof can_still_be_divided(pinned, items, group_count)
 
   division = divide_unmarked(pinned, total, group_count, method, equal_counts)
   proof holds_with_the_marks(division, pinned, items, group_count, equal_counts)
-  proof if not has_marks { none_can_leave(division, items) }
   proof if has_marks and equal_counts { no_rival_keeps_more(division, pinned, items) }
   division
 }

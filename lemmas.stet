@@ -25,6 +25,8 @@ pub proof fn weightless_items_move_no_others(
     hands_on_as_pinned(b, group_count)
     can_still_be_divided(held_a, a, group_count)
     can_still_be_divided(held_b, b, group_count)
+
+    // The items with a weight or a pin are settled as a list of their own, and it's the same list.
     unmarked_weightless_move_none(held_a, held_b, group_count, method)
   }
 }

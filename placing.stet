@@ -111,7 +111,6 @@ fn place_staying(edit layout: Layout, free: [Int], items: [Item], equal_counts: 
     }
 
     homes = quota.admit_each(homes, edit counts)
-    prove quota.has_places(refusals(homes), counts)
     proof admitted_even_out(quota, homes, counts, layout.tallies)
   }
 

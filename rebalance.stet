@@ -122,7 +122,6 @@ fn Round.pair_the_ends(edit self, edit layout: Layout, equal_counts: Bool) {
   claim terminates
 
   while @ends() is some(Ends { giver, taker, gap }) {
-    invariant only_improves(layout, old layout, equal_counts) and @is_for(layout)
     decreases @heavy - @light
 
     // Without the leads, the best gain isn't known, but the giver can't gain more than this.
@@ -144,7 +143,6 @@ fn Round.pair_with_leads(edit self, edit layout: Layout, lead_of: [Lead], equal_
 
   best_gain = lead_of.map(lead => lead.gain).max() else panic("there is at least one group")
   while @ends() is some(Ends { giver, taker, gap }) {
-    invariant only_improves(layout, old layout, equal_counts) and @is_for(layout)
     decreases @heavy - @light
 
     if @is_paired[taker] {

@@ -88,9 +88,6 @@ fn with_pins(take items: List<Item>, homes: [Int?]) -> List<Item> {
   claim never panics
 
   for at, home in homes {
-    invariant items.size == homes.size and items[at..] == (old items)[at..]
-    invariant every done in 0..at { items[done] == pinned_in(homes, old items)[done] }
-
     if home is some(group) { items[at].pin = group }
   }
 

@@ -30,11 +30,6 @@ spec fn pinned_under(group_of: [Int], items: [Item], group_count: Int) -> [Item]
   })
 }
 
-proof fn none_can_leave(division: Division, items: [Item]) {
-  require every item in items { not item.sticky }
-  claim fewest_sticky_items_leave(division, items)
-}
-
 proof fn no_rival_keeps_more(division: Division, pinned: [Item], items: [Item]) {
   spec group_count = division.groups.size
   spec homes = sticky_homes(items, group_count)

@@ -42,7 +42,6 @@ proof fn hands_on_as_pinned(items: [Item], group_count: Int) {
   }
 }
 
-// The items that aren't shared out are settled as a list of their own, and it's the same list.
 proof fn unmarked_weightless_move_none(a: [Item], b: [Item], group_count: Int, method: Method) {
   spec (total_a, total_b) = (a.sum(item => item.weight), b.sum(item => item.weight))
 

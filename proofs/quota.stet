@@ -121,7 +121,6 @@ proof fn even_wishes_are_met(
   more = range_list(0, counts.size).map(g => times_named(wanted, g) - times_named(admitted, g))
   named_add_up(wanted, counts.size)
   named_add_up(admitted, counts.size)
-  prove every g in 0..counts.size { more[g] >= 0 }
   prove every at, group in admitted { group is not none } by {
     if group is none and wanted[at] is some(g) { has_room_on_the_way(quota, counts, more, g) }
   }

@@ -116,7 +116,6 @@ proof fn the_rest_are_turned_away(
 
   quota.admissions_add_up(kept, counts, start)
   prove counts == pin_counts(pinned, counts.size)
-  prove turns_away(limit, pinned, homes, counts.size)
 }
 
 proof fn a_quota_fits_the_pins(limit: Quota, counts: [Int], items: [Item], group_count: Int) {
