@@ -155,6 +155,7 @@ pub fn Quota.admit_each(edit self, wanted: [Int?], edit counts: List<Int>) -> Li
   claim never panics
 
   var admitted = List<Int?>()
+  admitted.reserve(wanted.size)
   for at, wish in wanted {
     invariant has_admitted(admitted, wanted[..at], counts, old counts, @share)
     invariant @is_for(places - admissions(admitted), counts)
@@ -200,15 +201,6 @@ pub fn Quota.admit_preferring(
     List.filled_by(wanted.size, at => if first[at] is none { second[at] } else { first[at] })
   proof rounds_add_up(admitted, first, second)
   admitted
-}
-
-// Whether `admit_each` would turn no item away.
-pub fn Quota.has_room_for_all(self, wanted: [Int?], counts: [Int]) -> Bool {
-  proved require @is_for(@places(counts), counts) and are_groups(wanted, counts.size)
-  claim never panics
-
-  var quota = copy self, tried = copy counts
-  quota.admit_each(wanted, edit tried) == wanted
 }
 
 pub spec fn are_within_one(counts: [Int]) -> Bool {

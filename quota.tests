@@ -17,7 +17,6 @@ test "the preferred items get their places first, and the others get those that 
   var quota = Quota.for_adding(4, holding([0, 0])) else panic("empty groups can be evened out")
   var counts: List<Int> = [0, 0]
   wanted: List<Int?> = [0, 0, 0, 1]
-  expect quota.has_room_for_all(wanted[1..], counts) and not quota.has_room_for_all(wanted, counts)
   expect quota.admit_preferring([none, none, 0, none], wanted, edit counts) == [0, none, 0, 1]
   expect counts == [2, 1]
 }

@@ -64,20 +64,25 @@ fn homes_with_room(items: [Item], homes: [Int?], group_count: Int) -> List<Int?>
 
   var layout = Layout.new(group_count)
   free = place_pinned(edit layout, items)
-  var quota = Quota.for_adding(free.size, layout.tallies) else {
+  beside_pins = Quota.for_adding(free.size, layout.tallies) else {
     proof no_quota_means_no_division(items, layout.tallies, free.size)
     fail :pins_prevent_equal_counts
   }
 
-  var counts = layout.tallies.map(tally => tally.count)
-  spec start = counts
-  proof a_quota_fits_the_pins(quota, counts, items, group_count)
+  pinned_counts = layout.tallies.map(tally => tally.count)
+  proof a_quota_fits_the_pins(beside_pins, pinned_counts, items, group_count)
 
-  // The choice is only a proposal, so any other item that still has room stays too.
-  is_crowded = not quota.has_room_for_all(homes, counts)
-  chosen = if is_crowded { homes_for_even_loads(items, homes, group_count)[..] } else { homes }
-  kept = quota.admit_preferring(chosen, homes, edit counts)
-  proof the_rest_are_turned_away(quota, kept, homes, counts, start, items)
+  var quota = copy beside_pins, counts = copy pinned_counts
+  var kept = quota.admit_each(homes, edit counts)
+  if kept != homes {
+    // The order of the list mustn't decide who leaves, so start again with those that the weights
+    // choose. That's only a proposal, and any other item that still has room stays too.
+    chosen = homes_for_even_loads(items, homes, group_count)
+    (quota, counts) = (copy beside_pins, copy pinned_counts)
+    kept = quota.admit_preferring(chosen, homes, edit counts)
+  }
+
+  proof the_rest_are_turned_away(quota, kept, homes, counts, pinned_counts, items)
   kept
 }
 
